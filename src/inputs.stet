@@ -1,0 +1,73 @@
+// What a caller gives the planner, and the checks that it has to pass.
+
+import ./problem { Problem }
+
+// One value for each vertex, such as its position. The planner never interprets the bytes.
+pub data Attribute {
+  name: Text,
+  size: u32,        // The bytes in one vertex's value, such as 12 for three floats.
+  alignment: u32,   // The bytes in one component, such as 4 for floats.
+  bytes: List<u8>,  // The values in the order of their vertices, with nothing between them.
+}
+
+pub data Mesh {
+  vertex_count: u32,
+  attributes: List<Attribute>,
+  triangles: List<u32>,  // Three vertex indexes for each triangle.
+}
+
+pub data Pass {
+  name: Text,
+  reads: List<Text>,  // The names of the attributes that its shader uses.
+  draws: u32 = 1,     // How often it's drawn, such as 4 for a shadow pass with four cascades.
+}
+
+pub data Limits {
+  max_bindings: u32,  // The most buffers that one pass can bind.
+  max_stride: u32,
+  stride_alignment: u32,     // Every stride is a multiple of this.
+  offset_alignment: u32,     // Every value starts at a multiple of this in its buffer.
+  max_buffers: u32? = none,  // The most buffers that the whole mesh can have.
+}
+
+// Whether the attribute is a whole number of components, as every vertex format is.
+pub fn Attribute.has_valid_format(self) -> Bool {
+  @alignment.is_power_of_two() and @size > 0 and @size % @alignment == 0
+}
+
+pub fn check_mesh(mesh: Mesh) fails Problem {
+  var names = Set<Text>()
+  for attribute in mesh.attributes {
+    if not names.add(attribute.name) { fail :duplicate_attribute(attribute.name) }
+    if not attribute.has_valid_format() { fail :bad_format(attribute.name) }
+    if u64(attribute.bytes.size) != u64(mesh.vertex_count) * u64(attribute.size) {
+      fail :wrong_byte_count(attribute.name)
+    }
+  }
+
+  if mesh.triangles.size % 3 != 0 { fail :incomplete_triangle }
+  if mesh.triangles.find_where(vertex => vertex >= mesh.vertex_count) is some(corner) {
+    fail :missing_vertex(corner)
+  }
+}
+
+pub fn check_limits(limits: Limits) fails Problem {
+  if not limits.stride_alignment.is_power_of_two() { fail :bad_alignment(limits.stride_alignment) }
+  if not limits.offset_alignment.is_power_of_two() { fail :bad_alignment(limits.offset_alignment) }
+}
+
+// Returns the indexes of the attributes that a pass reads, in ascending order and without repeats.
+pub fn resolve_reads(pass: Pass, attributes: [Attribute]) -> List<Size> fails Problem {
+  for name in pass.reads {
+    if not attributes.any(attribute => attribute.name == name) {
+      fail :unknown_attribute(pass.name, name)
+    }
+  }
+
+  var reads = List<Size>()
+  for index, attribute in attributes {
+    if pass.reads.has(attribute.name) { reads.push(index) }
+  }
+
+  reads
+}

@@ -1,0 +1,25 @@
+// The reasons why the planner returns no plan.
+
+pub type Problem =
+  | duplicate_attribute(Text)
+  | bad_format(Text)
+  | wrong_byte_count(Text)
+  | incomplete_triangle
+  | missing_vertex(Int)            // The position of the bad index in the triangle list.
+  | unknown_attribute(Text, Text)  // The pass's name, and then the name that it reads.
+  | bad_alignment(u32)
+
+Problem is Shown {
+  fn text(self) -> Text {
+    match self {
+      :duplicate_attribute(name) => "two attributes are named {name}"
+      :bad_format(name) =>
+        "attribute {name} needs a size above 0, and an alignment that's a power of two dividing it"
+      :wrong_byte_count(name) => "attribute {name} doesn't have exactly one value for each vertex"
+      :incomplete_triangle => "the triangle list's length isn't a multiple of three"
+      :missing_vertex(corner) => "corner {corner} refers to a vertex that the mesh doesn't have"
+      :unknown_attribute(pass, name) => "pass {pass} reads {name}, which the mesh doesn't have"
+      :bad_alignment(alignment) => "the device's alignment of {alignment} isn't a power of two"
+    }
+  }
+}
