@@ -30,6 +30,9 @@ pub data Limits {
   max_buffers: u32? = none,  // The most buffers that the whole mesh can have.
 }
 
+// Returns one vertex's bytes.
+pub fn Attribute.value(self, vertex: Size) -> [u8] { @bytes.chunk(vertex, @size) }
+
 // Whether the attribute is a whole number of components, as every vertex format is.
 pub fn Attribute.has_valid_format(self) -> Bool {
   @alignment.is_power_of_two() and @size > 0 and @size % @alignment == 0

@@ -1,0 +1,50 @@
+import random
+
+fn mesh_of(size: u32, columns: [List<u8>]) -> Mesh {
+  attributes = columns.map(bytes => Attribute { name: "", size, alignment: 1, bytes })
+  Mesh { vertex_count: u32(columns[0].size / size), attributes, triangles: [] }
+}
+
+// The plain version compares each vertex with every one before it.
+fn plain_leaders(mesh: Mesh, set: [Size]) -> List<u32> {
+  keys = List.filled_by(mesh.vertex_count, vertex => set.flat_map(index => {
+    attribute = mesh.attributes[index]
+    copy attribute.bytes[vertex * attribute.size..(vertex + 1) * attribute.size]
+  }))
+
+  keys.map(key => u32(keys.find(key) else panic("each key is in the list")))
+}
+
+test "vertices merge only if every attribute in the set is equal" {
+  mesh = mesh_of(1, [[5, 6, 5, 6, 5, 6], [1, 1, 2, 2, 2, 1]])
+  expect leaders_for_each(mesh, [[0, 1], [0], [1], []])
+    == [[0, 1, 2, 3, 2, 1], [0, 1, 0, 1, 0, 1], [0, 0, 2, 2, 2, 0], [0, 0, 0, 0, 0, 0]]
+}
+
+test "one differing bit keeps vertices apart, wherever it is in a value of any size" {
+  for size in 1..=33 {
+    for at in 0..size {
+      // Vertex 0 differs from the rest, so that those are compared in the hash table too.
+      var bytes = List.filled(size * 5, u8(1))
+      bytes[..size * 2].fill(0)
+      bytes[size + at] ^= 0x80
+      bytes[size * 3 + at] ^= 0x80
+      expect leaders_for_each(mesh_of(u32(size), [bytes]), [[0]]) == [[0, 1, 2, 3, 2]]
+    }
+  }
+}
+
+test "it matches the plain version" (seed: u32, vertex_count: u8) {
+  var rng = random.new(seed)
+  attributes = List.filled_by(4, _ => {
+    size = [1, 3, 4, 6, 8, 12, 16, 20][rng.below(8)]
+    palette = List.filled_by(1 + rng.below(12), _ => List.filled_by(size, _ => u8(rng.below(3))))
+    values = List.filled_by(vertex_count, _ => palette[rng.below(palette.size)])
+    Attribute { name: "", size: u32(size), alignment: 1, bytes: values.flatten() }
+  })
+
+  mesh = Mesh { vertex_count, attributes, triangles: [] }
+  indexes: List<Size> = [0, 1, 2, 3]
+  sets = List.filled_by(4, _ => indexes.filter(_ => rng.below(2) == 0))
+  expect leaders_for_each(mesh, sets) == sets.map(set => plain_leaders(mesh, set))
+}
