@@ -1,0 +1,149 @@
+// A division of attributes among buffers that's still being made, with what it costs so far.
+
+import ./inputs { Limits }
+import ./layout { Footprint }
+
+// All that matters about an attribute when choosing its buffer.
+pub data Item { footprint: Footprint, readers: List<Size> }
+
+// Fewer bytes are better. Bindings, counted over all passes, only break ties.
+pub data Cost { bytes: Int, bindings: Int }
+
+pub Cost is Ordered
+
+// What putting an item in a buffer would add, leaving out the padding at the end of the stride.
+pub data Price {
+  own_bytes: Int,      // The item is fetched by every pass that then binds the buffer.
+  dragged_bytes: Int,  // The buffer's other items are fetched by the passes that start to bind it.
+  bindings: Int,
+}
+
+type Buffer {
+  size: Int,         // The sum of its items' footprints.
+  alignment: Int,    // What its stride has to be a multiple of.
+  weight: Int,       // The sum of the weights of the passes that bind it.
+  reads: List<Int>,  // How many of its items each pass reads. A pass binds it unless that's 0.
+}
+
+pub type Draft {
+  limits: Limits,
+  weights: List<Int>,     // How many vertices each pass fetches, over all of its draws.
+  buffers: List<Buffer>,  // Those in use, followed by at least one that's empty.
+  pub readonly buffer_count: Size,
+  bindings: List<Int>,  // How many buffers each pass binds.
+  unplaced: List<Int>,  // The footprints that each pass reads and that have no buffer yet.
+}
+
+// What's needed to take an item out again.
+pub type Placement { pub readonly buffer: Size, previous_alignment: Int }
+
+// Returns a draft in which none of the items is placed.
+pub fn Draft.new(items: [Item], take weights: List<Int>, limits: Limits) -> Draft {
+  zeros = List.filled(weights.size, 0)
+  var draft = Draft {
+    limits,
+    weights,
+    buffers: [],
+    buffer_count: 0,
+    bindings: zeros,
+    unplaced: zeros,
+  }
+
+  draft.add_empty_buffer()
+  for item in items {
+    for pass in item.readers { draft.unplaced[pass] += item.footprint.size }
+  }
+
+  draft
+}
+
+fn Draft.add_empty_buffer(edit self) {
+  reads = List.filled(@weights.size, 0)
+  @buffers.push(Buffer { size: 0, alignment: @limits.stride_alignment, weight: 0, reads })
+}
+
+// Returns none if the item would break a limit there. More items never change that answer. The
+// index `buffer_count` stands for a new buffer.
+pub inline fn Draft.price(self, item: Item, index: Size) -> Price? {
+  if @limits.max_buffers is some(most) and index >= most { return none }
+  buffer = @buffers[index]
+  alignment = max(buffer.alignment, item.footprint.alignment)
+  if align(buffer.size + item.footprint.size, alignment) > @limits.max_stride { return none }
+
+  var added_weight = 0, bindings = 0
+  for pass in item.readers {
+    if buffer.reads[pass] > 0 { continue }
+    if @bindings[pass] >= @limits.max_bindings { return none }
+    added_weight += @weights[pass]
+    bindings += 1
+  }
+
+  Price {
+    own_bytes: item.footprint.size * (buffer.weight + added_weight),
+    dragged_bytes: buffer.size * added_weight,
+    bindings,
+  }
+}
+
+pub fn Draft.place(edit self, item: Item, index: Size) -> Placement {
+  if index == @buffer_count { @buffer_count += 1 }
+  if @buffer_count == @buffers.size { @add_empty_buffer() }
+
+  edit buffer = @buffers[index]
+  placement = Placement { buffer: index, previous_alignment: buffer.alignment }
+  buffer.size += item.footprint.size
+  buffer.alignment = max(buffer.alignment, item.footprint.alignment)
+  for pass in item.readers {
+    @unplaced[pass] -= item.footprint.size
+    buffer.reads[pass] += 1
+    if buffer.reads[pass] == 1 {
+      buffer.weight += @weights[pass]
+      @bindings[pass] += 1
+    }
+  }
+
+  placement
+}
+
+// Takes out the item that was placed last.
+pub fn Draft.undo(edit self, item: Item, placement: Placement) {
+  edit buffer = @buffers[placement.buffer]
+  buffer.size -= item.footprint.size
+  buffer.alignment = placement.previous_alignment
+  for pass in item.readers {
+    @unplaced[pass] += item.footprint.size
+    buffer.reads[pass] -= 1
+    if buffer.reads[pass] == 0 {
+      buffer.weight -= @weights[pass]
+      @bindings[pass] -= 1
+    }
+  }
+
+  if buffer.size == 0 { @buffer_count -= 1 }
+}
+
+// Returns the sum of the prices of the items that are placed.
+pub fn Draft.unpadded_bytes(self) -> Int {
+  @buffers[..@buffer_count].sum(buffer => buffer.size * buffer.weight)
+}
+
+// Returns a cost that no way of finishing the draft can beat. It's exact once every item is placed.
+pub fn Draft.least_cost(self) -> Cost {
+  var bytes = 0
+  for pass, weight in @weights {
+    var strides = 0, needed = @unplaced[pass]
+    for buffer in @buffers[..@buffer_count] {
+      if buffer.reads[pass] == 0 { continue }
+      strides += align(buffer.size, buffer.alignment)
+      needed += buffer.size
+    }
+
+    // The unplaced items may yet fill the padding, so they can't just be added to the strides.
+    bytes += weight * max(strides, align(needed, @limits.stride_alignment))
+  }
+
+  Cost { bytes, bindings: @bindings.sum() }
+}
+
+// Rounds up to a multiple of a power of two, without dividing.
+fn align(size: Int, alignment: Int) -> Int { (size + alignment - 1) & ~(alignment - 1) }
