@@ -122,6 +122,11 @@ pub fn Draft.undo(edit self, item: Item, placement: Placement) {
   if buffer.size == 0 { @buffer_count -= 1 }
 }
 
+// Returns the bytes that an item costs if only its own readers fetch it.
+pub fn Draft.needed_bytes(self, item: Item) -> Int {
+  item.footprint.size * item.readers.sum(pass => @weights[pass])
+}
+
 // Returns the sum of the prices of the items that are placed.
 pub fn Draft.unpadded_bytes(self) -> Int {
   @buffers[..@buffer_count].sum(buffer => buffer.size * buffer.weight)

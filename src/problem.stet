@@ -8,6 +8,9 @@ pub type Problem =
   | missing_vertex(Int)            // The position of the bad index in the triangle list.
   | unknown_attribute(Text, Text)  // The pass's name, and then the name that it reads.
   | bad_alignment(u32)
+  | too_many_bytes
+  | no_layout_fits
+  | out_of_steps(Size)  // A layout may exist, but none was found in this many steps.
 
 Problem is Shown {
   fn text(self) -> Text {
@@ -20,6 +23,10 @@ Problem is Shown {
       :missing_vertex(corner) => "corner {corner} refers to a vertex that the mesh doesn't have"
       :unknown_attribute(pass, name) => "pass {pass} reads {name}, which the mesh doesn't have"
       :bad_alignment(alignment) => "the device's alignment of {alignment} isn't a power of two"
+      :too_many_bytes => "the passes could fetch more bytes than an Int can count"
+      :no_layout_fits =>
+        "the attributes can't fit within the device's limits on buffers and strides"
+      :out_of_steps(steps) => "no layout was found in {steps} steps, so try a larger max_steps"
     }
   }
 }

@@ -1,0 +1,134 @@
+import random
+import ./layout { Footprint }
+
+const roomy = Limits {
+  max_bindings: 16,
+  max_stride: 2048,
+  stride_alignment: 4,
+  offset_alignment: 4,
+}
+
+const plenty = 10_000_000
+
+fn item(size: Size, readers: [Size]) -> Item {
+  Item { footprint: Footprint { size, alignment: 4 }, readers }
+}
+
+// Pass 0 reads everything, pass 1 the first two items, and pass 2 only the first.
+fn nested_items() -> List<Item> { [item(12, [0, 1, 2]), item(8, [0, 1]), item(12, [0])] }
+
+test "with room to spare, items share a buffer just when they have the same readers" {
+  items = [item(12, [0, 1]), item(8, [0]), item(4, [0, 1]), item(4, []), item(16, [0])]
+  expect divide(items, [1, 1], roomy, plenty)
+    == Division { groups: [[0, 2], [1, 4]], is_optimal: true }
+}
+
+test "when buffers are scarce, the pass that fetches the most vertices gets its way" {
+  limits = each(Limits { ..roomy, max_bindings: 2 }, Limits { ..roomy, max_buffers: 2 })
+  expect divide(nested_items(), [1, 1, 9], limits, plenty).groups == [[0], [1, 2]]
+  expect divide(nested_items(), [1, 9, 1], limits, plenty).groups == [[0, 1], [2]]
+}
+
+test "an item rides for free in another's padding" {
+  items = [item(12, [0, 1]), item(4, [0]), item(16, [0])]
+  limits = Limits { ..roomy, stride_alignment: 16 }
+  expect divide(items, [1, 1], limits, plenty).groups == [[0, 1], [2]]
+}
+
+test "a tight fit is found where taking the largest first would miss it" {
+  items = [12, 12, 8, 8, 8, 8].map(size => item(size, [0]))
+  limits = Limits { ..roomy, max_bindings: 2, max_stride: 28 }
+  expect divide(items, [1], limits, plenty).groups == [[0, 2, 3], [1, 4, 5]]
+  expect divide(items, [1], Limits { ..limits, max_stride: 27 }, plenty) fails :no_layout_fits
+}
+
+test "a search that's cut short says so" {
+  expect divide(nested_items(), [1, 1, 1], roomy, 2) fails :out_of_steps(2)
+}
+
+test "costs that are too large to count are refused" {
+  weight = each(u64.max_value(), u64(1) << 60)
+  expect divide(nested_items(), [1, 1, weight], roomy, plenty) fails :too_many_bytes
+}
+
+data Case { items: List<Item>, weights: List<u64>, limits: Limits }
+
+fn random_case(edit rng: random.Rng) -> Case {
+  passes: List<Size> = List.filled_by(1 + rng.below(4), pass => pass)
+  items = List.filled_by(rng.below(8), _ => {
+    alignment = [1, 4, 4, 8][rng.below(4)]
+    footprint = Footprint { size: alignment * (1 + rng.below(3)), alignment }
+    Item { footprint, readers: passes.filter(_ => rng.below(3) > 0) }
+  })
+
+  limits = Limits {
+    max_bindings: u32(1 + rng.below(4)),
+    max_stride: u32(20 + rng.below(30)),
+    stride_alignment: u32(1 << rng.below(5)),
+    offset_alignment: 1,
+    max_buffers: if rng.below(3) == 0 { u32(rng.below(5)) } else { none },
+  }
+
+  Case { items, weights: passes.map(_ => u64(rng.below(6))), limits }
+}
+
+// Returns the bytes and bindings of a division, or none if it breaks a limit.
+fn Case.plain_cost(self, groups: [List<Size>]) -> (Int, Int)? {
+  if @limits.max_buffers is some(most) and groups.size > most { return none }
+  var bytes = 0, bindings = List.filled(@weights.size, 0)
+  for group in groups {
+    var stride = group.sum(index => @items[index].footprint.size).round_up(@limits.stride_alignment)
+    for index in group { stride = stride.round_up(@items[index].footprint.alignment) }
+    if stride > @limits.max_stride { return none }
+    for pass, weight in @weights {
+      if not group.any(index => @items[index].readers.has(pass)) { continue }
+      bytes += stride * Int(weight)
+      bindings[pass] += 1
+    }
+  }
+
+  if bindings.any(count => count > @limits.max_bindings) { none } else { (bytes, bindings.sum()) }
+}
+
+// The plain version tries every way to add the items from `next` on to the groups.
+fn Case.plain_best(self, edit groups: List<List<Size>>, next: Size) -> (Int, Int)? {
+  if next == @items.size { return @plain_cost(groups) }
+  if @items[next].readers.is_empty() { return @plain_best(edit groups, next + 1) }
+
+  var costs = List<(Int, Int)>()
+  for at in 0..=groups.size {
+    if at == groups.size { groups.push([]) }
+    groups[at].push(next)
+    if @plain_best(edit groups, next + 1) is some(cost) { costs.push(cost) }
+    groups[at].pop()
+  }
+
+  groups.pop()
+  costs.min()
+}
+
+test "its verdicts agree with trying every division, whatever its budget" (seed: u32) {
+  var rng = random.new(seed), groups = List<List<Size>>()
+  problem = random_case(edit rng)
+  best = problem.plain_best(edit groups, 0)
+  for max_steps in [10, 30, 60, 100, 200, plenty] {
+    division = divide(problem.items, problem.weights, problem.limits, max_steps) catch e {
+      expect if e is :no_layout_fits {
+        best is none
+      } else {
+        e is :out_of_steps(_) and max_steps < plenty
+      }
+
+      continue
+    }
+
+    placed = division.groups.flatten()
+    for index, each in problem.items {
+      expect placed.count(other => other == index) == Int(not each.readers.is_empty())
+    }
+
+    expect problem.plain_cost(division.groups) is not none
+    expect division.is_optimal or max_steps < plenty
+    if division.is_optimal { expect problem.plain_cost(division.groups) == best }
+  }
+}
