@@ -4,12 +4,36 @@
 // A pass merges more vertices than the buffers do by referring to only one of those it sees as
 // equal.
 
+import ./inputs { Mesh }
+import ./merge
+
 // No stored vertex has this number, since a mesh has at most this many vertices.
 const unnumbered = u32.max_value()
 
+pub data TriangleList {
+  indexes: List<u32>,
+  vertex_count: Size,  // How many different indexes it has.
+}
+
+pub data Merged {
+  sources: List<u32>,         // The mesh's vertices that have to be stored.
+  lists: List<TriangleList>,  // One for each pass.
+}
+
+// Merges the vertices that no pass can tell apart, and then for each pass those that it can't.
+pub fn merge_vertices(mesh: Mesh, reads: [List<Size>]) -> Merged {
+  var read_by_any = reads.flatten().sorted()
+  read_by_any.dedup()
+
+  leaders = merge.leaders_for_each(mesh, reads + [read_by_any])
+  sources = choose_sources(mesh.triangles, leaders[reads.size])
+  lists = List.filled_by(reads.size, pass => renumber(mesh.triangles, sources, leaders[pass]))
+  Merged { sources, lists }
+}
+
 // Returns one vertex from each class that the triangles use. They're in the order of their first
 // use, so that a draw moves forward through its buffers.
-pub fn choose_sources(triangles: [u32], leaders: [u32]) -> List<u32> {
+fn choose_sources(triangles: [u32], leaders: [u32]) -> List<u32> {
   var is_stored = List.filled(leaders.size, false)
   var sources = List.filled(leaders.size + 1, u32(0)), count = 0
   for vertex in triangles {
@@ -24,13 +48,8 @@ pub fn choose_sources(triangles: [u32], leaders: [u32]) -> List<u32> {
   sources
 }
 
-pub data TriangleList {
-  indexes: List<u32>,
-  vertex_count: Size,  // How many different indexes it has.
-}
-
 // Points each corner at the first stored vertex of its class. Every corner's class has to have one.
-pub fn renumber(triangles: [u32], sources: [u32], leaders: [u32]) -> TriangleList {
+fn renumber(triangles: [u32], sources: [u32], leaders: [u32]) -> TriangleList {
   var numbers = List.filled(leaders.size, unnumbered), vertex_count = 0
   for number, source in sources {
     if numbers[leaders[source]] == unnumbered {

@@ -1,0 +1,236 @@
+import random
+
+const roomy = Limits { max_bindings: 8, max_stride: 64, stride_alignment: 1, offset_alignment: 1 }
+
+// A square whose two triangles share an edge. Vertices 1 and 4 are the same apart from their tag,
+// which no pass reads, while 2 and 3 differ in color too.
+fn square() -> Mesh {
+  Mesh {
+    vertex_count: 6,
+    attributes: [
+      Attribute { name: "tag", size: 1, alignment: 1, bytes: [1, 2, 3, 4, 5, 6] },
+      Attribute { name: "xy", size: 2, alignment: 1, bytes: [0, 0, 1, 0, 0, 1, 0, 1, 1, 0, 1, 1] },
+      Attribute { name: "color", size: 1, alignment: 1, bytes: [7, 7, 7, 9, 7, 9] },
+    ],
+    triangles: [0, 1, 2, 3, 4, 5],
+  }
+}
+
+fn two_passes() -> List<Pass> {
+  [Pass { name: "color", reads: ["color", "xy"] }, Pass { name: "shadow", reads: ["xy"] }]
+}
+
+test "a plan, worked by hand" {
+  xy = Field { attribute: 1, offset: 0 }
+  color = Field { attribute: 2, offset: 0 }
+  xy_binding = Binding { buffer: 0, stride: 2, fields: [xy] }
+  color_binding = Binding { buffer: 1, stride: 1, fields: [color] }
+  expect plan(square(), two_passes(), roomy) == Plan {
+    buffers: [
+      Buffer { stride: 2, fields: [xy], bytes: [0, 0, 1, 0, 0, 1, 0, 1, 1, 1] },
+      Buffer { stride: 1, fields: [color], bytes: [7, 7, 7, 9, 9] },
+    ],
+    passes: [
+      PassPlan {
+        name: "color",
+        bindings: [xy_binding, color_binding],
+        triangles: [0, 1, 2, 3, 1, 4],
+        vertex_count: 5,
+      },
+      PassPlan {
+        name: "shadow",
+        bindings: [xy_binding],
+        triangles: [0, 1, 2, 2, 1, 4],
+        vertex_count: 4,
+      },
+    ],
+    sources: [0, 1, 2, 3, 5],
+    is_optimal: true,
+  }
+}
+
+test "a pass that has to share a buffer is told only of its own fields" {
+  shadow = plan(square(), two_passes(), Limits { ..roomy, max_bindings: 1 }).passes[1]
+  expect shadow.bindings
+    == [Binding { buffer: 0, stride: 3, fields: [Field { attribute: 1, offset: 0 }] }]
+  expect shadow.fetched_bytes() == 12
+}
+
+test "a pass's say in the layout is its draws times its merged vertices" {
+  // One pass has to fetch the tag needlessly, and the first has 4 vertices to the second's 2.
+  (draws, strides) = each((1, [2, 2]), (3, [3, 1]))
+  passes = [
+    Pass { name: "shadow", reads: ["xy"] },
+    Pass { name: "tint", reads: ["color"], draws: u32(draws) },
+    Pass { name: "debug", reads: ["tag", "xy", "color"] },
+  ]
+
+  planned = plan(square(), passes, Limits { ..roomy, max_bindings: 2 })
+  expect planned.passes[..2].map(pass => Int(pass.bindings[0].stride)) == strides
+}
+
+test "floats are compared by their bytes, so the two zeros stay apart and equal NaNs merge" {
+  var bytes = List<u8>()
+  for bits in [0, 0x8000_0000, 0x7fc0_0000, 0x7fc0_0000, 0x7fc0_0001, 0] {
+    bytes.put_le32(u32(bits))
+  }
+
+  attribute = Attribute { name: "x", size: 4, alignment: 4, bytes }
+  planned =
+    plan(Mesh { ..square(), attributes: [attribute] }, [Pass { name: "p", reads: ["x"] }], roomy)
+  expect planned.passes[0].triangles == [0, 1, 2, 2, 3, 0]
+}
+
+test "a pass that reads nothing binds nothing, and keeps its collapsed triangles" {
+  planned = plan(square(), [Pass { name: "blind", reads: [] }], Limits { ..roomy, max_bindings: 0 })
+  expect planned.buffers == [] and planned.passes[0].bindings == []
+  expect planned.passes[0].triangles == [0, 0, 0, 0, 0, 0]
+}
+
+test "a mesh without triangles still gets bindings" {
+  planned = plan(Mesh { ..square(), triangles: [] }, two_passes(), roomy)
+  expect planned.buffers.all(buffer => buffer.bytes.is_empty())
+  expect planned.passes.all(pass => pass.bindings.size == 1 and pass.triangles.is_empty())
+}
+
+test "limits that nothing can meet are refused" {
+  limits = each(
+    Limits { ..roomy, max_bindings: 0 },
+    Limits { ..roomy, max_buffers: 0 },
+    Limits { ..roomy, max_stride: 1 },
+    Limits { ..roomy, max_stride: 2, max_bindings: 1 },
+    Limits { ..roomy, stride_alignment: 1 << 31 },
+    Limits { ..roomy, offset_alignment: 1 << 31 },
+  )
+
+  expect plan(square(), two_passes(), limits) fails :no_layout_fits
+}
+
+test "the mesh, the passes and the limits are all checked" {
+  expect plan(Mesh { ..square(), triangles: [0, 1, 6] }, [], roomy) fails :missing_vertex(2)
+  expect plan(square(), [Pass { name: "p", reads: ["uv"] }], roomy) fails :unknown_attribute(
+    "p",
+    "uv",
+  )
+  expect plan(square(), [], Limits { ..roomy, stride_alignment: 3 }) fails :bad_alignment(3)
+}
+
+type Damage = count(u32) | size(u32) | alignment(u32) | bytes(List<u8>) | triangles(List<u32>)
+
+test "no damage to a mesh, and no odd limit, causes a panic" (
+  damages: List<Damage>,
+  limits: Limits?,
+  draws: u32,
+) {
+  var mesh = square()
+  for damage in damages {
+    match damage {
+      :count(count) => mesh.vertex_count = count
+      :size(size) => mesh.attributes[1].size = size
+      :alignment(alignment) => mesh.attributes[1].alignment = alignment
+      :bytes(bytes) => mesh.attributes[1].bytes = bytes
+      :triangles(triangles) => mesh.triangles = triangles
+    }
+  }
+
+  passes = two_passes().map(pass => Pass { ..pass, draws })
+  planned = plan(mesh, passes, limits else roomy) catch reason {
+    expect not reason.text().is_empty()
+    return
+  }
+
+  expect is_within_limits(planned, mesh, limits else roomy)
+}
+
+// Each attribute has only a few different values, so that many vertices are partly or wholly equal.
+fn random_mesh(edit rng: random.Rng) -> Mesh {
+  vertex_count = 1 + rng.below(20)
+  attributes = List.filled_by(rng.below(7), index => {
+    alignment = 1 << rng.below(4)
+    size = alignment * (1 + rng.below(4))
+    palette = List.filled_by(1 + rng.below(3), _ => List.filled_by(size, _ => u8(rng.below(256))))
+    bytes = List.filled_by(vertex_count, _ => palette[rng.below(palette.size)]).flatten()
+    Attribute { name: "a{index}", size: u32(size), alignment: u32(alignment), bytes }
+  })
+
+  triangles = List.filled_by(3 * rng.below(10), _ => u32(rng.below(vertex_count)))
+  Mesh { vertex_count: u32(vertex_count), attributes, triangles }
+}
+
+// Returns what a shader is given for one index, by following the bindings as a GPU would.
+fn fetch(planned: Plan, pass: PassPlan, mesh: Mesh, index: u32) -> List<(Text, List<u8>)> {
+  var values = List<(Text, List<u8>)>()
+  for binding in pass.bindings {
+    for field in binding.fields {
+      attribute = mesh.attributes[field.attribute]
+      at = index * binding.stride + field.offset
+      values.push(
+        (attribute.name, copy planned.buffers[binding.buffer].bytes[at..at + attribute.size])
+      )
+    }
+  }
+
+  values.sorted()
+}
+
+fn original(pass: Pass, mesh: Mesh, vertex: Int) -> List<(Text, List<u8>)> {
+  attributes = mesh.attributes.filter(attribute => pass.reads.has(attribute.name))
+  attributes
+    .map(each => (each.name, copy each.bytes[vertex * each.size..(vertex + 1) * each.size]))
+    .sorted()
+}
+
+fn is_within_limits(planned: Plan, mesh: Mesh, limits: Limits) -> Bool {
+  if limits.max_buffers is some(most) and planned.buffers.size > most { return false }
+  for pass in planned.passes {
+    if pass.bindings.size > limits.max_bindings { return false }
+    for binding in pass.bindings {
+      if binding.stride > limits.max_stride { return false }
+      if binding.stride % limits.stride_alignment != 0 { return false }
+      for field in binding.fields {
+        attribute = mesh.attributes[field.attribute]
+        if field.offset + attribute.size > binding.stride { return false }
+        for at in [field.offset, binding.stride + field.offset] {
+          if at % limits.offset_alignment != 0 or at % attribute.alignment != 0 { return false }
+        }
+      }
+    }
+  }
+
+  true
+}
+
+test "every plan keeps the bytes, merges just the equal vertices and fits the device" (seed: u32) {
+  var rng = random.new(seed)
+  mesh = random_mesh(edit rng)
+  names = mesh.attributes.map(attribute => attribute.name)
+  passes = List.filled_by(rng.below(5), index => {
+    Pass { name: "p{index}", reads: names.filter(_ => rng.below(2) == 0), draws: u32(rng.below(4)) }
+  })
+
+  limits = Limits {
+    max_bindings: u32(1 + rng.below(4)),
+    max_stride: u32(32 + rng.below(40)),
+    stride_alignment: u32(1 << rng.below(5)),
+    offset_alignment: u32(1 << rng.below(4)),
+    max_buffers: if rng.below(2) == 0 { u32(1 + rng.below(4)) } else { none },
+  }
+
+  planned = plan(mesh, passes, limits) catch :no_layout_fits {
+    // Any one attribute fits in a stride of 32, so there must be too few buffers for one each.
+    expect names.size > min(limits.max_bindings, limits.max_buffers else limits.max_bindings)
+    return
+  }
+
+  expect planned.is_optimal and is_within_limits(planned, mesh, limits)
+  expect planned.passes.size == passes.size
+  for at, pass in planned.passes {
+    expected = mesh.triangles.map(vertex => original(passes[at], mesh, vertex))
+    expect pass.triangles.map(index => fetch(planned, pass, mesh, index)) == expected
+
+    // Two corners share an index exactly when they have the same values.
+    expect pass.triangles.map(index => pass.triangles.find(index))
+      == expected.map(values => expected.find(values))
+    expect pass.vertex_count == Set.of(expected).size
+  }
+}
