@@ -34,14 +34,42 @@ pub data Limits {
 pub fn Attribute.value(self, vertex: Size) -> [u8] { @bytes.chunk(vertex, @size) }
 
 // Whether the attribute is a whole number of components, as every vertex format is.
-pub fn Attribute.has_valid_format(self) -> Bool {
+fn Attribute.has_valid_format(self) -> Bool {
   @alignment.is_power_of_two() and @size > 0 and @size % @alignment == 0
 }
 
+pub spec fn Mesh.is_well_formed(self) -> Bool {
+  have_valid_formats(@attributes)
+    and (every each in @attributes { each.bytes.size == Int(@vertex_count) * each.size })
+    and @triangles.size % 3 == 0
+    and every vertex in @triangles { vertex < @vertex_count }
+}
+
+pub spec fn have_valid_formats(attributes: [Attribute]) -> Bool {
+  every each in attributes {
+    each.alignment.is_power_of_two() and each.size > 0 and each.size % each.alignment == 0
+  }
+}
+
+spec fn have_distinct_names(attributes: [Attribute]) -> Bool {
+  every i, each in attributes {
+    every j in 0..i { attributes[j].name != each.name }
+  }
+}
+
+pub spec fn Limits.is_well_formed(self) -> Bool {
+  @stride_alignment.is_power_of_two() and @offset_alignment.is_power_of_two()
+}
+
 pub fn check_mesh(mesh: Mesh) fails Problem {
-  var names = Set<Text>()
-  for attribute in mesh.attributes {
-    if not names.add(attribute.name) { fail :duplicate_attribute(attribute.name) }
+  claim succeeds == (mesh.is_well_formed() and have_distinct_names(mesh.attributes))
+  claim never panics
+
+  for index, attribute in mesh.attributes {
+    if mesh.attributes[..index].any(other => other.name == attribute.name) {
+      fail :duplicate_attribute(attribute.name)
+    }
+
     if not attribute.has_valid_format() { fail :bad_format(attribute.name) }
     if u64(attribute.bytes.size) != u64(mesh.vertex_count) * u64(attribute.size) {
       fail :wrong_byte_count(attribute.name)
@@ -55,12 +83,22 @@ pub fn check_mesh(mesh: Mesh) fails Problem {
 }
 
 pub fn check_limits(limits: Limits) fails Problem {
+  claim succeeds == limits.is_well_formed()
+  claim never panics
+
   if not limits.stride_alignment.is_power_of_two() { fail :bad_alignment(limits.stride_alignment) }
   if not limits.offset_alignment.is_power_of_two() { fail :bad_alignment(limits.offset_alignment) }
 }
 
 // Returns the indexes of the attributes that a pass reads, in ascending order and without repeats.
 pub fn resolve_reads(pass: Pass, attributes: [Attribute]) -> List<Size> fails Problem {
+  claim succeeds == every name in pass.reads {
+    any each in attributes { each.name == name }
+  }
+
+  claim if succeeds { lists_reads(result, pass, attributes) }
+  claim never panics
+
   for name in pass.reads {
     if not attributes.any(attribute => attribute.name == name) {
       fail :unknown_attribute(pass.name, name)
@@ -73,4 +111,10 @@ pub fn resolve_reads(pass: Pass, attributes: [Attribute]) -> List<Size> fails Pr
   }
 
   reads
+}
+
+// Whether these are the indexes of just the attributes that a pass reads.
+pub spec fn lists_reads(indexes: [Size], pass: Pass, attributes: [Attribute]) -> Bool {
+  (every index in indexes { index < attributes.size })
+    and every index, each in attributes { indexes.has(index) == pass.reads.has(each.name) }
 }
