@@ -15,24 +15,55 @@ const prefetch_distance = 16
 
 // Returns each vertex's leader, for each set of attribute indexes.
 pub fn leaders_for_each(mesh: Mesh, sets: [List<Size>]) -> List<List<u32>> {
+  proved require mesh.is_well_formed()
+  proved require every set in sets {
+    every index in set { index < mesh.attributes.size }
+  }
+
+  claim result.size == sets.size
+  claim every at, set in sets { match_their_leaders(result[at], mesh, set) }
+
   var found = List.filled(sets.size, List<u32>())
   smallest_first = sets.sorted_indexes((a, b) => a.size < b.size)
   for done, index in smallest_first {
+    invariant every at in smallest_first[..done] { match_their_leaders(found[at], mesh, sets[at]) }
+
     // Passes tend to read more of the same attributes, so carry on from the largest subset so far.
     set = sets[index]
     subset = smallest_first[..done].last_where(other => sets[other].all(each => set.has(each)))
     found[index] = if subset is some(other) {
-      split_by_all(found[other], mesh, set.filter(each => not sets[other].has(each)))
+      refine(found[other], mesh, from: sets[other], to: set)
     } else {
-      split_by_all(List.filled(mesh.vertex_count, u32(0)), mesh, set)
+      refine(List.filled(mesh.vertex_count, u32(0)), mesh, from: [], to: set)
     }
   }
 
   found
 }
 
-fn split_by_all(take leaders: List<u32>, mesh: Mesh, attributes: [Size]) -> List<u32> {
-  for index in attributes {
+// Whether every vertex has a leader, with the same value as its own for each attribute in the set.
+pub spec fn match_their_leaders(leaders: [u32], mesh: Mesh, set: [Size]) -> Bool {
+  leaders.size == mesh.vertex_count
+    and (every leader in leaders { leader < leaders.size })
+    and every index in set {
+      every vertex, leader in leaders {
+        mesh.attributes[index].value(leader) == mesh.attributes[index].value(vertex)
+      }
+    }
+}
+
+// Turns the leaders for one set of attributes into those for a larger set.
+fn refine(take leaders: List<u32>, mesh: Mesh, from: [Size], to: [Size]) -> List<u32> {
+  proved require mesh.is_well_formed()
+  proved require every index in from { index < mesh.attributes.size }
+  proved require match_their_leaders(leaders, mesh, from)
+  claim match_their_leaders(result, mesh, to)
+
+  for done, index in to {
+    invariant match_their_leaders(leaders, mesh, from)
+    invariant match_their_leaders(leaders, mesh, to[..done])
+
+    if from.has(index) { continue }
     attribute = mesh.attributes[index]
     sizes.specialize(attribute.size, size => split(edit leaders, attribute.bytes, size))
   }
@@ -45,8 +76,19 @@ type Stray { vertex: u32, hash: u32 }
 
 // Splits each class into classes whose vertices have equal values.
 inline fn split(edit leaders: List<u32>, values: [u8], size: u32) {
+  proved require values.size == leaders.size * size
+  proved require every leader in leaders { leader < leaders.size }
+  claim leaders.size == old leaders.size
+  claim every vertex, leader in leaders { can_lead(leader, vertex, old leaders, values, size) }
+
   var strays = List<Stray>()
   for vertex, leader in leaders {
+    invariant every stray in strays { stray.vertex < leaders.size }
+    invariant every done in 0..vertex {
+      can_lead(leaders[done], done, leaders, values, size)
+        or any stray in strays { stray.vertex == done }
+    }
+
     value = values.chunk(vertex, size)
     if value != values.chunk(leader, size) {
       strays.push(Stray { vertex: u32(vertex), hash: hash(leader, value) })
@@ -60,6 +102,13 @@ inline fn split(edit leaders: List<u32>, values: [u8], size: u32) {
   var slots = List.filled(2 << strays.size.bit_width(), empty_slot)
   mask = slots.size - 1
   for index, stray in strays {
+    invariant leaders.size == before.size
+    invariant every other in slots { other < before.size }
+    invariant every vertex, leader in leaders {
+      can_lead(leader, vertex, before, values, size)
+        or any at in index..strays.size { strays[at].vertex == vertex }
+    }
+
     if strays.get(index + prefetch_distance) is some(later) {
       slots.prefetch(Int(later.hash) & mask)
     }
@@ -83,6 +132,13 @@ inline fn split(edit leaders: List<u32>, values: [u8], size: u32) {
       slot = (slot + 1) & mask
     }
   }
+}
+
+// Whether the leader was in the vertex's class before the split, and has the same value.
+spec fn can_lead(leader: u32, vertex: Size, before: [u32], values: [u8], size: u32) -> Bool {
+  leader < before.size
+    and (leader == before[vertex] or before[leader] == before[vertex])
+    and values.chunk(leader, size) == values.chunk(vertex, size)
 }
 
 inline fn hash(leader: u32, value: [u8]) -> u32 {

@@ -22,6 +22,17 @@ pub data Merged {
 
 // Merges the vertices that no pass can tell apart, and then for each pass those that it can't.
 pub fn merge_vertices(mesh: Mesh, reads: [List<Size>]) -> Merged {
+  proved require mesh.is_well_formed()
+  proved require every set in reads {
+    every index in set { index < mesh.attributes.size }
+  }
+
+  claim result.lists.size == reads.size
+  claim every source in result.sources { source < mesh.vertex_count }
+  claim every pass, set in reads {
+    keeps_values(result.lists[pass].indexes, result.sources, mesh, set)
+  }
+
   var read_by_any = reads.flatten().sorted()
   read_by_any.dedup()
 
@@ -31,9 +42,20 @@ pub fn merge_vertices(mesh: Mesh, reads: [List<Size>]) -> Merged {
   Merged { sources, lists }
 }
 
+// Whether each corner refers to a stored vertex that has the corner's values for these attributes.
+pub spec fn keeps_values(indexes: [u32], sources: [u32], mesh: Mesh, set: [Size]) -> Bool {
+  indexes.size == mesh.triangles.size and every corner, vertex in mesh.triangles {
+    indexes[corner] < sources.size and every index in set {
+      mesh.attributes[index].value(sources[indexes[corner]]) == mesh.attributes[index].value(vertex)
+    }
+  }
+}
+
 // Returns one vertex from each class that the triangles use. They're in the order of their first
 // use, so that a draw moves forward through its buffers.
 fn choose_sources(triangles: [u32], leaders: [u32]) -> List<u32> {
+  claim every source in result { source < leaders.size }
+
   var is_stored = List.filled(leaders.size, false)
   var sources = List.filled(leaders.size + 1, u32(0)), count = 0
   for vertex in triangles {
@@ -50,8 +72,17 @@ fn choose_sources(triangles: [u32], leaders: [u32]) -> List<u32> {
 
 // Points each corner at the first stored vertex of its class. Every corner's class has to have one.
 fn renumber(triangles: [u32], sources: [u32], leaders: [u32]) -> TriangleList {
+  claim result.indexes.size == triangles.size
+  claim every corner, index in result.indexes {
+    index < sources.size and leaders[sources[index]] == leaders[triangles[corner]]
+  }
+
   var numbers = List.filled(leaders.size, unnumbered), vertex_count = 0
   for number, source in sources {
+    invariant every leader, found in numbers {
+      found == unnumbered or (found < number and leaders[sources[found]] == leader)
+    }
+
     if numbers[leaders[source]] == unnumbered {
       numbers[leaders[source]] = u32(number)
       vertex_count += 1
