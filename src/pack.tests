@@ -24,6 +24,6 @@ test "it matches a plain version for each size of value, at the edges of a block
   }
 
   attribute = Attribute { name: "", size: u32(size), alignment: 1, bytes }
-  layout = Layout { stride: size + 3, fields: [Field { attribute: 0, offset: 1 }] }
-  expect interleave([attribute], layout, sources) == expected
+  arranged = Layout { stride: size + 3, fields: [Field { attribute: 0, offset: 1 }] }
+  expect interleave([attribute], arranged, sources) == expected
 }
