@@ -2,13 +2,14 @@
 
 pub module
 
+import ./src/assemble
 import ./src/draft { Item }
 import ./src/inputs
 import ./src/layout
 import ./src/numbering
 import ./src/outputs
-import ./src/pack
 import ./src/problem
+import ./src/rules
 import ./src/search
 
 pub type Attribute = inputs.Attribute
@@ -31,6 +32,15 @@ pub const default_max_steps = 10_000_000
 // then uses the best one that it has found.
 pub fn plan(mesh: Mesh, passes: [Pass], limits: Limits, max_steps: Size = default_max_steps) -> Plan
     fails Problem {
+  claim if succeeds { rules.fits_device(result, mesh, limits) }
+  claim if succeeds {
+    result.passes.size == passes.size and every at, planned in result.passes {
+      rules.binds_its_reads(planned, passes[at], mesh)
+        and rules.sees_original_bytes(planned, result.buffers, mesh)
+        and rules.merges_only_equals(planned, passes[at], mesh)
+    }
+  }
+
   inputs.check_mesh(mesh)
   inputs.check_limits(limits)
   reads = passes.map(pass => inputs.resolve_reads(pass, mesh.attributes))
@@ -40,25 +50,7 @@ pub fn plan(mesh: Mesh, passes: [Pass], limits: Limits, max_steps: Size = defaul
   weights =
     List.filled_by(passes.size, at => u64(passes[at].draws) * u64(merged.lists[at].vertex_count))
   division = search.divide(items_of(mesh.attributes, reads, limits), weights, limits, max_steps)
-
-  buffers = division.groups.map(group => {
-    arranged = layout.arrange(group, mesh.attributes, limits)
-    bytes = pack.interleave(mesh.attributes, arranged, merged.sources)
-    Buffer { stride: arranged.stride, fields: arranged.fields, bytes }
-  })
-
-  numbering.Merged { sources, lists } = take merged
-  var planned = List<PassPlan>()
-  for at, list in take lists {
-    planned.push(PassPlan {
-      name: passes[at].name,
-      bindings: bindings_for(reads[at], buffers),
-      triangles: list.indexes,
-      vertex_count: list.vertex_count,
-    })
-  }
-
-  Plan { buffers, passes: planned, sources, is_optimal: division.is_optimal }
+  assemble.build_plan(mesh, passes, reads, limits, merged, division)
 }
 
 // Describes each attribute to the search.
@@ -73,16 +65,4 @@ fn items_of(attributes: [Attribute], reads: [List<Size>], limits: Limits) -> Lis
   }
 
   items
-}
-
-fn bindings_for(reads: [Size], buffers: [Buffer]) -> List<Binding> {
-  var bindings = List<Binding>()
-  for index, buffer in buffers {
-    fields = buffer.fields.filter(field => reads.has(field.attribute))
-    if not fields.is_empty() {
-      bindings.push(Binding { buffer: index, stride: buffer.stride, fields })
-    }
-  }
-
-  bindings
 }

@@ -46,7 +46,7 @@ pub spec fn match_their_leaders(leaders: [u32], mesh: Mesh, set: [Size]) -> Bool
   leaders.size == mesh.vertex_count
     and (every leader in leaders { leader < leaders.size })
     and every index in set {
-      every vertex, leader in leaders {
+      index < mesh.attributes.size and every vertex, leader in leaders {
         mesh.attributes[index].value(leader) == mesh.attributes[index].value(vertex)
       }
     }
@@ -55,7 +55,6 @@ pub spec fn match_their_leaders(leaders: [u32], mesh: Mesh, set: [Size]) -> Bool
 // Turns the leaders for one set of attributes into those for a larger set.
 fn refine(take leaders: List<u32>, mesh: Mesh, from: [Size], to: [Size]) -> List<u32> {
   proved require mesh.is_well_formed()
-  proved require every index in from { index < mesh.attributes.size }
   proved require match_their_leaders(leaders, mesh, from)
   claim match_their_leaders(result, mesh, to)
 

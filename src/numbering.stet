@@ -27,11 +27,7 @@ pub fn merge_vertices(mesh: Mesh, reads: [List<Size>]) -> Merged {
     every index in set { index < mesh.attributes.size }
   }
 
-  claim result.lists.size == reads.size
-  claim every source in result.sources { source < mesh.vertex_count }
-  claim every pass, set in reads {
-    keeps_values(result.lists[pass].indexes, result.sources, mesh, set)
-  }
+  claim result.stands_for(mesh, reads)
 
   var read_by_any = reads.flatten().sorted()
   read_by_any.dedup()
@@ -40,6 +36,12 @@ pub fn merge_vertices(mesh: Mesh, reads: [List<Size>]) -> Merged {
   sources = choose_sources(mesh.triangles, leaders[reads.size])
   lists = List.filled_by(reads.size, pass => renumber(mesh.triangles, sources, leaders[pass]))
   Merged { sources, lists }
+}
+
+pub spec fn Merged.stands_for(self, mesh: Mesh, reads: [List<Size>]) -> Bool {
+  @lists.size == reads.size
+    and (every source in @sources { source < mesh.vertex_count })
+    and every pass, set in reads { keeps_values(@lists[pass].indexes, @sources, mesh, set) }
 }
 
 // Whether each corner refers to a stored vertex that has the corner's values for these attributes.
