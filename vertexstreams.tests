@@ -145,7 +145,7 @@ test "no damage to a mesh, and no odd limit, causes a panic" (
 // Each attribute has only a few different values, so that many vertices are partly or wholly equal.
 fn random_mesh(edit rng: random.Rng) -> Mesh {
   vertex_count = 1 + rng.below(20)
-  attributes = List.filled_by(rng.below(7), index => {
+  attributes = List.filled_by(1 + rng.below(6), index => {
     alignment = 1 << rng.below(4)
     size = alignment * (1 + rng.below(4))
     palette = List.filled_by(1 + rng.below(3), _ => List.filled_by(size, _ => u8(rng.below(256))))

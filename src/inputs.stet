@@ -40,6 +40,7 @@ fn Attribute.has_valid_format(self) -> Bool {
 
 pub spec fn Mesh.is_well_formed(self) -> Bool {
   have_valid_formats(@attributes)
+    and (@vertex_count == 0 or @attributes.size > 0)
     and (every each in @attributes { each.bytes.size == Int(@vertex_count) * each.size })
     and @triangles.size % 3 == 0
     and every vertex in @triangles { vertex < @vertex_count }
@@ -64,6 +65,9 @@ pub spec fn Limits.is_well_formed(self) -> Bool {
 pub fn check_mesh(mesh: Mesh) fails Problem {
   claim succeeds == (mesh.is_well_formed() and have_distinct_names(mesh.attributes))
   claim never panics
+
+  // Merging takes memory for each vertex, so a count that no data backs could ask for gigabytes.
+  if mesh.vertex_count > 0 and mesh.attributes.is_empty() { fail :no_attributes }
 
   for index, attribute in mesh.attributes {
     if mesh.attributes[..index].any(other => other.name == attribute.name) {

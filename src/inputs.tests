@@ -14,6 +14,11 @@ test "a well-formed mesh is accepted, even if it's empty" {
   check_mesh(Mesh { vertex_count: 0, attributes: [], triangles: [] })
 }
 
+test "a count of vertices has to be backed by data" {
+  mesh = Mesh { vertex_count: u32.max_value(), attributes: [], triangles: [0, 1, 2] }
+  expect check_mesh(mesh) fails :no_attributes
+}
+
 test "two attributes can't share a name" {
   var mesh = triangle()
   mesh.attributes[1].name = "position"

@@ -1,6 +1,7 @@
 // The reasons why the planner returns no plan.
 
 pub type Problem =
+  | no_attributes
   | duplicate_attribute(Text)
   | bad_format(Text)
   | wrong_byte_count(Text)
@@ -15,6 +16,7 @@ pub type Problem =
 Problem is Shown {
   fn text(self) -> Text {
     match self {
+      :no_attributes => "the mesh has vertices but no attributes"
       :duplicate_attribute(name) => "two attributes are named {name}"
       :bad_format(name) =>
         "attribute {name} needs a size above 0, and an alignment that's a power of two dividing it"
