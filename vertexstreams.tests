@@ -106,6 +106,30 @@ test "limits that nothing can meet are refused" {
   expect plan(square(), two_passes(), limits) fails :no_layout_fits
 }
 
+test "a search that runs out of steps returns its best layout, and says that it may not be optimal" {
+  attributes = List.filled_by(12, index => {
+    Attribute {
+      name: "a{index}",
+      size: u32(1 + index),
+      alignment: 1,
+      bytes: List.filled(1 + index, u8(index)),
+    }
+  })
+
+  mesh = Mesh { vertex_count: 1, attributes, triangles: [0, 0, 0] }
+  passes = List.filled_by(4, bit => {
+    read = attributes.filter(attribute => (attribute.size >> bit) & 1 == 1)
+    Pass { name: "p{bit}", reads: read.map(attribute => attribute.name) }
+  })
+
+  limits = Limits { ..roomy, max_bindings: 3 }
+  hasty = plan(mesh, passes, limits, max_steps: 400)
+  patient = plan(mesh, passes, limits)
+  expect patient.is_optimal and not hasty.is_optimal and is_within_limits(hasty, mesh, limits)
+  expect patient.passes.sum(pass => pass.fetched_bytes())
+    <= hasty.passes.sum(pass => pass.fetched_bytes())
+}
+
 test "the mesh, the passes and the limits are all checked" {
   expect plan(Mesh { ..square(), triangles: [0, 1, 6] }, [], roomy) fails :missing_vertex(2)
   expect plan(square(), [Pass { name: "p", reads: ["uv"] }], roomy) fails :unknown_attribute(

@@ -62,6 +62,16 @@ fn Draft.add_empty_buffer(edit self) {
   @buffers.push(Buffer { size: 0, alignment: @limits.stride_alignment, weight: 0, reads })
 }
 
+// Whether the items would overflow the buffers even if they could be cut to fit. Call it before any
+// is placed.
+pub fn Draft.is_overfull(self, items: [Item]) -> Bool {
+  stride =
+    u64(@limits.max_stride).round_down(max(@limits.stride_alignment, @limits.offset_alignment))
+  total = items.sum(item => if item.readers.is_empty() { 0 } else { Int(item.footprint.size) })
+  if @limits.max_buffers is some(most) and u64(total) > stride * most { return true }
+  @unplaced.any(size => u64(size) > stride * @limits.max_bindings)
+}
+
 // Returns none if the item would break a limit there. More items never change that answer. The
 // index `buffer_count` stands for a new buffer.
 pub inline fn Draft.price(self, item: Item, index: Size) -> Price? {

@@ -33,6 +33,9 @@ pub fn divide(items: [Item], weights: [u64], limits: Limits, max_steps: Size) ->
     fails Problem {
   if not costs_fit(items, weights, limits) { fail :too_many_bytes }
   draft = Draft.new(items, weights.map(weight => Int(weight)), limits)
+
+  // The search would only find this out by trying every way to fill the buffers.
+  if draft.is_overfull(items) { fail :no_layout_fits }
   var search = Search { draft, kinds: kinds_of(items), steps_left: max_steps }
 
   // A plain depth-first search would spend its whole budget revising the last few items. So the

@@ -46,6 +46,14 @@ test "a search that's cut short says so" {
   expect divide(nested_items(), [1, 1, 1], roomy, 2) fails :out_of_steps(2)
 }
 
+test "too many bytes for the buffers are refused without a search" {
+  items = List.filled_by(30, index => item(4 + 4 * index, [0]))  // These total 1860 bytes.
+  narrow = Limits { ..roomy, max_stride: 467 }
+  limits = each(Limits { ..narrow, max_bindings: 4 }, Limits { ..narrow, max_buffers: 4 })
+  expect divide(items, [1], limits, 0) fails :no_layout_fits
+  expect divide(items, [1], Limits { ..limits, max_stride: 468 }, 100_000).groups.size == 4
+}
+
 test "costs that are too large to count are refused" {
   weight = each(u64.max_value(), u64(1) << 60)
   expect divide(nested_items(), [1, 1, weight], roomy, plenty) fails :too_many_bytes
