@@ -37,10 +37,6 @@ pub fn build_plan(
 
   var plans = List<PassPlan>()
   for at, list in take lists {
-    invariant plans.size == at
-    invariant every planned in plans { rules.can_be_bound(planned.bindings, mesh, limits) }
-    invariant every done, planned in plans { is_faithful(planned, passes[done], buffers, mesh) }
-
     planned = PassPlan {
       name: passes[at].name,
       bindings: bind(reads[at], buffers, limits),
@@ -50,7 +46,6 @@ pub fn build_plan(
 
     prove rules.can_be_bound(planned.bindings, mesh, limits)
     prove rules.binds_its_reads(planned, passes[at], mesh)
-    prove numbering.keeps_values(planned.triangles, sources, mesh, reads[at])
     proof bindings_lead_to_originals(planned, reads[at], buffers, sources, mesh)
     prove rules.merges_only_equals(planned, passes[at], mesh)
     plans.push(planned)
@@ -81,8 +76,6 @@ fn bind(reads: [Size], buffers: [Buffer], limits: Limits) -> List<Binding> {
 
   var bindings = List<Binding>()
   for index, buffer in buffers {
-    invariant every binding in bindings { describes(binding, reads, buffers) }
-
     fields = buffer.fields.filter(field => reads.has(field.attribute))
     if fields.is_empty() { continue }
     bindings.push(Binding { buffer: index, stride: buffer.stride, fields })

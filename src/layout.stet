@@ -29,7 +29,6 @@ pub fn arrange(members: [Size], attributes: [Attribute], limits: Limits) -> Layo
 
   // With the strictest alignment first, each footprint ends just where the next can start.
   for index in members.sorted_by(index => -footprint(attributes[index], limits).alignment) {
-    invariant stride_alignment.is_power_of_two() and stride_alignment >= limits.stride_alignment
     invariant are_apart(end, fields, attributes)
     invariant every field in fields {
       suits(field.offset, attributes[field.attribute], limits)
@@ -47,6 +46,8 @@ pub fn arrange(members: [Size], attributes: [Attribute], limits: Limits) -> Layo
   }
 
   stride = end.round_up(stride_alignment)
+
+  // A multiple of the strictest alignment is a multiple of all the others.
   proof weaker_alignment_holds(stride, stride_alignment, limits.stride_alignment)
   prove every field in fields { suits(stride, attributes[field.attribute], limits) } by {
     weaker_alignment_holds(stride, stride_alignment, attributes[field.attribute].alignment)

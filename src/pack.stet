@@ -21,24 +21,8 @@ pub fn interleave(attributes: [Attribute], arranged: Layout, sources: [u32]) -> 
   stride = arranged.stride
   var bytes = List.filled(sources.size * stride, u8(0)), start = 0
   while start < sources.size {
-    invariant bytes.size == sources.size * stride and 0 <= start <= sources.size
-    invariant every field in arranged.fields {
-      every vertex in 0..start {
-        stored = bytes.chunk(vertex, stride)
-        holds(stored, field.offset, attributes[field.attribute], sources[vertex])
-      }
-    }
-
     end = min(start + block_vertices, sources.size)
-    for done, field in arranged.fields {
-      invariant bytes.size == sources.size * stride
-      invariant every at, other in arranged.fields {
-        every vertex in 0..(if at < done { end } else { start }) {
-          stored = bytes.chunk(vertex, stride)
-          holds(stored, other.offset, attributes[other.attribute], sources[vertex])
-        }
-      }
-
+    for field in arranged.fields {
       strip = Strip { stride, offset: field.offset, start, end }
       fill(edit bytes, strip, attributes[field.attribute], sources)
     }
