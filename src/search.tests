@@ -42,6 +42,18 @@ test "a tight fit is found where taking the largest first would miss it" {
   expect divide(items, [1], Limits { ..limits, max_stride: 27 }, plenty) fails :no_layout_fits
 }
 
+test "among divisions that fetch as few bytes, the one with the fewest bindings wins" {
+  // Two buffers are needed, and the last item adds no binding only if it joins the second.
+  items = [item(24, [0]), item(16, [0, 1]), item(4, [0, 1])]
+  limits = Limits { ..roomy, max_stride: 36 }
+  expect divide(items, [each(0, 1), 0], limits, plenty).groups == [[0], [1, 2]]
+
+  // The first item has room for only one of the others, and should take the one with its reader.
+  apart = [item(16, [2]), item(8, [2]), item(8, [0, 1])]
+  expect divide(apart, [0, 0, 0], Limits { ..roomy, max_stride: 24, max_buffers: 2 }, plenty).groups
+    == [[0, 1], [2]]
+}
+
 test "a search that's cut short says so" {
   expect divide(nested_items(), [1, 1, 1], roomy, 2) fails :out_of_steps(2)
 }
@@ -115,28 +127,47 @@ fn Case.plain_best(self, edit groups: List<List<Size>>, next: Size) -> (Int, Int
   costs.min()
 }
 
-test "its verdicts agree with trying every division, whatever its budget" (seed: u32) {
-  var rng = random.new(seed), groups = List<List<Size>>()
-  problem = random_case(edit rng)
-  best = problem.plain_best(edit groups, 0)
+fn Case.expect_plain_verdicts(self) {
+  var groups = List<List<Size>>(), earlier: (Int, Int)? = none
+  best = @plain_best(edit groups, 0)
   for max_steps in [10, 30, 60, 100, 200, plenty] {
-    division = divide(problem.items, problem.weights, problem.limits, max_steps) catch e {
+    division = divide(@items, @weights, @limits, max_steps) catch e {
       expect if e is :no_layout_fits {
         best is none
       } else {
-        e is :out_of_steps(_) and max_steps < plenty
+        e is :out_of_steps(_) and max_steps < plenty and earlier is none
       }
 
       continue
     }
 
     placed = division.groups.flatten()
-    for index, each in problem.items {
+    for index, each in @items {
       expect placed.count(other => other == index) == Int(not each.readers.is_empty())
     }
 
-    expect problem.plain_cost(division.groups) is not none
+    cost = @plain_cost(division.groups) else panic("the division breaks a limit")
     expect division.is_optimal or max_steps < plenty
-    if division.is_optimal { expect problem.plain_cost(division.groups) == best }
+    if division.is_optimal { expect cost == best }
+
+    // More steps never give a worse division.
+    expect cost <= (earlier else cost)
+    earlier = cost
+  }
+}
+
+test "its verdicts agree with trying every division, whatever its budget" (seed: u32) {
+  var rng = random.new(seed)
+  random_case(edit rng).expect_plain_verdicts()
+}
+
+// Bytes seldom tie unless most passes are weightless, and even then few cases depend on the tie.
+test "its verdicts agree with trying every division when many fetch the same bytes" {
+  var rng = random.new(1)
+  heaviest = each(0, 1)
+  for _ in 0..2000 {
+    problem = random_case(edit rng)
+    weights = problem.weights.map(_ => u64(rng.below(heaviest + 1)))
+    Case { ..problem, weights }.expect_plain_verdicts()
   }
 }
