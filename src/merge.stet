@@ -21,12 +21,14 @@ pub fn leaders_for_each(mesh: Mesh, sets: [List<Size>]) -> List<List<u32>> {
   }
 
   claim result.size == sets.size
-  claim every at, set in sets { match_their_leaders(result[at], mesh, set) }
+  claim every at, set in sets { are_leaders(result[at], mesh, set) }
+  claim never panics
+  claim terminates
 
   var found = List.filled(sets.size, List<u32>())
   smallest_first = sets.sorted_indexes((a, b) => a.size < b.size)
   for done, index in smallest_first {
-    invariant every at in smallest_first[..done] { match_their_leaders(found[at], mesh, sets[at]) }
+    invariant every at in smallest_first[..done] { are_leaders(found[at], mesh, sets[at]) }
 
     // Passes tend to read more of the same attributes, so carry on from the largest subset so far.
     set = sets[index]
@@ -41,26 +43,52 @@ pub fn leaders_for_each(mesh: Mesh, sets: [List<Size>]) -> List<List<u32>> {
   found
 }
 
+// Whether two vertices have the same leader just when the set can't tell them apart.
+pub spec fn are_leaders(leaders: [u32], mesh: Mesh, set: [Size]) -> Bool {
+  match_their_leaders(leaders, mesh, set) and keeps_equals_together(leaders, mesh, set)
+}
+
 // Whether every vertex has a leader, with the same value as its own for each attribute in the set.
 pub spec fn match_their_leaders(leaders: [u32], mesh: Mesh, set: [Size]) -> Bool {
-  leaders.size == mesh.vertex_count
-    and (every leader in leaders { leader < leaders.size })
-    and every index in set {
-      index < mesh.attributes.size and every vertex, leader in leaders {
-        mesh.attributes[index].value(leader) == mesh.attributes[index].value(vertex)
-      }
+  leaders.size == mesh.vertex_count and lead_their_classes(leaders) and every index in set {
+    index < mesh.attributes.size and every vertex, leader in leaders {
+      mesh.attributes[index].value(leader) == mesh.attributes[index].value(vertex)
     }
+  }
+}
+
+// Whether each leader is the first vertex of its own class.
+spec fn lead_their_classes(leaders: [u32]) -> Bool {
+  every vertex, leader in leaders { leader <= vertex and leaders[leader] == leader }
+}
+
+spec fn keeps_equals_together(leaders: [u32], mesh: Mesh, set: [Size]) -> Bool {
+  every a in 0..leaders.size {
+    every b in 0..leaders.size {
+      if are_equal(a, b, mesh, set) { leaders[a] == leaders[b] }
+    }
+  }
+}
+
+pub spec fn are_equal(a: Size, b: Size, mesh: Mesh, set: [Size]) -> Bool {
+  every index in set {
+    mesh.attributes[index].value(a) == mesh.attributes[index].value(b)
+  }
 }
 
 // Turns the leaders for one set of attributes into those for a larger set.
 fn refine(take leaders: List<u32>, mesh: Mesh, from: [Size], to: [Size]) -> List<u32> {
   proved require mesh.is_well_formed()
-  proved require match_their_leaders(leaders, mesh, from)
-  claim match_their_leaders(result, mesh, to)
+  proved require every index in to { index < mesh.attributes.size }
+  proved require are_leaders(leaders, mesh, from) and every index in from { to.has(index) }
+  claim are_leaders(result, mesh, to)
+  claim never panics
+  claim terminates
 
   for done, index in to {
     invariant match_their_leaders(leaders, mesh, from)
     invariant match_their_leaders(leaders, mesh, to[..done])
+    invariant keeps_equals_together(leaders, mesh, to)
 
     if from.has(index) { continue }
     attribute = mesh.attributes[index]
@@ -75,18 +103,73 @@ type Stray { vertex: u32, hash: u32 }
 
 // Splits each class into classes whose vertices have equal values.
 inline fn split(edit leaders: List<u32>, values: [u8], size: u32) {
-  proved require values.size == leaders.size * size
-  proved require every leader in leaders { leader < leaders.size }
-  claim leaders.size == old leaders.size
-  claim every vertex, leader in leaders { can_lead(leader, vertex, old leaders, values, size) }
+  proved require values.size == leaders.size * size and leaders.size <= u32.max_value()
+  proved require lead_their_classes(leaders)
+  claim leaders.size == old leaders.size and lead_their_classes(leaders)
+  claim every vertex, leader in leaders { are_twins(leader, vertex, old leaders, values, size) }
+  claim every a in 0..leaders.size {
+    every b in 0..leaders.size {
+      if are_twins(a, b, old leaders, values, size) { leaders[a] == leaders[b] }
+    }
+  }
+
+  claim never panics
+  claim terminates
+
+  strays = find_strays(leaders, values, size)
+  if strays.is_empty() { return }
+
+  // The table is under half full, so every probe reaches an empty slot.
+  before = copy leaders
+  var slots = List.filled(2 << strays.size.bit_width(), empty_slot)
+  mask = slots.size - 1
+  spec var places = List<Int>()  // The slot of each stray's new leader.
+  for index, stray in strays {
+    invariant leaders.size == before.size and places.size == index
+    invariant slots.count(other => other != empty_slot) <= index
+    invariant every other in slots {
+      other == empty_slot or any at in 0..index { strays[at].vertex == other }
+    }
+
+    invariant every vertex in 0..before.size {
+      is_stray(vertex, before, values, size) or leaders[vertex] == before[vertex]
+    }
+
+    invariant every at in 0..index {
+      ends_probe(places[at], strays[at], slots, before, values, size)
+        and slots[places[at]] != empty_slot
+        and leaders[strays[at].vertex] == slots[places[at]]
+        and leaders[strays[at].vertex] <= strays[at].vertex
+    }
+
+    if strays.get(index + prefetch_distance) is some(later) {
+      slots.prefetch(Int(later.hash) & mask)
+    }
+
+    slot = probe(stray, slots, before, values, size)
+    if slots[slot] == empty_slot { slots[slot] = stray.vertex }
+    leaders[stray.vertex] = slots[slot]
+    spec places = places + [slot]
+  }
+
+  // Twins have the same hash, so their probes end at the same slot.
+  prove every i, a in strays {
+    every j, b in strays {
+      if are_twins(a.vertex, b.vertex, before, values, size) { places[i] == places[j] }
+    }
+  }
+}
+
+inline fn find_strays(leaders: [u32], values: [u8], size: u32) -> List<Stray> {
+  proved require values.size == leaders.size * size and leaders.size <= u32.max_value()
+  proved require lead_their_classes(leaders)
+  claim result.size <= leaders.size and lists_strays(result, leaders.size, leaders, values, size)
+  claim never panics
+  claim terminates
 
   var strays = List<Stray>()
   for vertex, leader in leaders {
-    invariant every stray in strays { stray.vertex < leaders.size }
-    invariant every done in 0..vertex {
-      can_lead(leaders[done], done, leaders, values, size)
-        or any stray in strays { stray.vertex == done }
-    }
+    invariant strays.size <= vertex and lists_strays(strays, vertex, leaders, values, size)
 
     value = values.chunk(vertex, size)
     if value != values.chunk(leader, size) {
@@ -94,53 +177,100 @@ inline fn split(edit leaders: List<u32>, values: [u8], size: u32) {
     }
   }
 
-  if strays.is_empty() { return }
+  strays
+}
 
-  // The table is under half full, so every probe reaches an empty slot.
-  before = copy leaders
-  var slots = List.filled(2 << strays.size.bit_width(), empty_slot)
+// Returns the slot that holds a twin of the stray, or else the empty one where it belongs.
+inline fn probe(stray: Stray, slots: [u32], before: [u32], values: [u8], size: u32) -> Size {
+  proved require values.size == before.size * size and stray.vertex < before.size
+  proved require slots.size.is_power_of_two() and slots.has(empty_slot)
+  proved require every other in slots { other < before.size }
+  claim ends_probe(result, stray, slots, before, values, size)
+  claim never panics
+  claim terminates
+
+  vertex = stray.vertex
   mask = slots.size - 1
-  for index, stray in strays {
-    invariant leaders.size == before.size
-    invariant every other in slots { other < before.size }
-    invariant every vertex, leader in leaders {
-      can_lead(leader, vertex, before, values, size)
-        or any at in index..strays.size { strays[at].vertex == vertex }
+  var slot = Int(stray.hash) & mask
+  spec start = slot
+  loop {
+    invariant 0 <= slot < slots.size and passes_over(slot, stray, slots, before, values, size)
+    decreases slots.size - distance(start, slot, slots.size)
+
+    other = slots[slot]
+    if other == empty_slot { return slot }
+    if before[other] == before[vertex] and values.chunk(other, size) == values.chunk(vertex, size) {
+      return slot
     }
 
-    if strays.get(index + prefetch_distance) is some(later) {
-      slots.prefetch(Int(later.hash) & mask)
+    slot = (slot + 1) & mask
+  }
+}
+
+// Whether two vertices were in one class before the split, and have the same value.
+spec fn are_twins(a: Size, b: Size, before: [u32], values: [u8], size: u32) -> Bool {
+  before[a] == before[b] and values.chunk(a, size) == values.chunk(b, size)
+}
+
+spec fn is_stray(vertex: Size, before: [u32], values: [u8], size: u32) -> Bool {
+  values.chunk(vertex, size) != values.chunk(before[vertex], size)
+}
+
+// Whether these are just the strays below `end`, in order and with their hashes.
+spec fn lists_strays(strays: [Stray], end: Size, before: [u32], values: [u8], size: u32) -> Bool {
+  (every at, stray in strays {
+    stray.vertex < end
+      and is_stray(stray.vertex, before, values, size)
+      and stray.hash == hash(before[stray.vertex], values.chunk(stray.vertex, size))
+      and every earlier in 0..at { strays[earlier].vertex < stray.vertex }
+  })
+    and every vertex in 0..end {
+      if is_stray(vertex, before, values, size) {
+        any stray in strays { stray.vertex == vertex }
+      }
     }
+}
 
-    vertex = stray.vertex
-    var slot = Int(stray.hash) & mask
-    loop {
-      other = slots[slot]
-      if other == empty_slot {
-        slots[slot] = vertex
-        leaders[vertex] = vertex
-        break
-      }
+// Whether a slot is the first that's empty or holds a twin, going on from where the hash points.
+spec fn ends_probe(
+  slot: Int,
+  stray: Stray,
+  slots: [u32],
+  before: [u32],
+  values: [u8],
+  size: u32,
+) -> Bool {
+  0 <= slot < slots.size
+    and (slots[slot] == empty_slot or are_twins(slots[slot], stray.vertex, before, values, size))
+    and passes_over(slot, stray, slots, before, values, size)
+}
 
-      if before[other] == before[vertex]
-          and values.chunk(other, size) == values.chunk(vertex, size) {
-        leaders[vertex] = other
-        break
-      }
-
-      slot = (slot + 1) & mask
+// Whether a probe finds neither an empty slot nor a twin before it gets to `end`.
+spec fn passes_over(
+  end: Int,
+  stray: Stray,
+  slots: [u32],
+  before: [u32],
+  values: [u8],
+  size: u32,
+) -> Bool {
+  start = Int(stray.hash) % slots.size
+  every slot, other in slots {
+    if distance(start, slot, slots.size) < distance(start, end, slots.size) {
+      other != empty_slot and not are_twins(other, stray.vertex, before, values, size)
     }
   }
 }
 
-// Whether the leader was in the vertex's class before the split, and has the same value.
-spec fn can_lead(leader: u32, vertex: Size, before: [u32], values: [u8], size: u32) -> Bool {
-  leader < before.size
-    and (leader == before[vertex] or before[leader] == before[vertex])
-    and values.chunk(leader, size) == values.chunk(vertex, size)
+// How many steps a probe takes from one slot to another, wrapping at the end of the table.
+spec fn distance(from: Int, to: Int, size: Int) -> Int {
+  if from <= to { to - from } else { to - from + size }
 }
 
 inline fn hash(leader: u32, value: [u8]) -> u32 {
+  claim never panics
+  claim terminates
+
   var state = mix(u64(leader)), rest = value
   while rest.size > 8 {
     state = mix(state ^ rest.load_le64(0))
