@@ -33,11 +33,10 @@ pub const default_max_steps = 10_000_000
 pub fn plan(mesh: Mesh, passes: [Pass], limits: Limits, max_steps: Size = default_max_steps) -> Plan
     fails Problem {
   claim if succeeds { rules.fits_device(result, mesh, limits) }
+  claim if succeeds { rules.stores_its_sources(result, mesh, passes) }
   claim if succeeds {
     result.passes.size == passes.size and every at, planned in result.passes {
-      rules.binds_its_reads(planned, passes[at], mesh)
-        and rules.sees_original_bytes(planned, result.buffers, mesh)
-        and rules.merges_only_equals(planned, passes[at], mesh)
+      rules.draws_the_mesh(planned, passes[at], result.buffers, result.sources, mesh)
     }
   }
 

@@ -204,6 +204,21 @@ fn original(pass: Pass, mesh: Mesh, vertex: Int) -> List<(Text, List<u8>)> {
     .sorted()
 }
 
+// Returns what a buffer should hold: its sources' values, with zeros everywhere else.
+fn plain_bytes(buffer: Buffer, sources: [u32], mesh: Mesh) -> List<u8> {
+  sources.flat_map(source => {
+    var stored = List.filled(buffer.stride, u8(0))
+    for field in buffer.fields {
+      attribute = mesh.attributes[field.attribute]
+      for at in 0..attribute.size {
+        stored[field.offset + at] = attribute.bytes[source * attribute.size + at]
+      }
+    }
+
+    stored
+  })
+}
+
 fn is_within_limits(planned: Plan, mesh: Mesh, limits: Limits) -> Bool {
   if limits.max_buffers is some(most) and planned.buffers.size > most { return false }
   for pass in planned.passes {
@@ -256,5 +271,14 @@ test "every plan keeps the bytes, merges just the equal vertices and fits the de
     expect pass.triangles.map(index => pass.triangles.find(index))
       == expected.map(values => expected.find(values))
     expect pass.vertex_count == Set.of(expected).size
+
+    // A pass refers to the first of the stored vertices that look the same to it.
+    stored = planned.sources.map(source => original(passes[at], mesh, source))
+    expect pass.triangles.map(index => some(Int(index)))
+      == expected.map(values => stored.find(values))
+  }
+
+  for buffer in planned.buffers {
+    expect buffer.bytes == plain_bytes(buffer, planned.sources, mesh)
   }
 }

@@ -5,6 +5,7 @@
 
 import ./inputs { Limits, Mesh, Pass }
 import ./layout
+import ./merge
 import ./numbering { Merged }
 import ./outputs { Binding, Buffer, PassPlan, Plan }
 import ./pack
@@ -23,9 +24,10 @@ pub fn build_plan(
   proved require reads.size == passes.size and merged.stands_for(mesh, reads)
   proved require every at, pass in passes { inputs.lists_reads(reads[at], pass, mesh.attributes) }
   claim rules.fits_device(result, mesh, limits)
+  claim rules.stores_its_sources(result, mesh, passes)
   claim result.passes.size == passes.size
   claim every at, planned in result.passes {
-    is_faithful(planned, passes[at], result.buffers, mesh)
+    rules.draws_the_mesh(planned, passes[at], result.buffers, result.sources, mesh)
   }
 
   if limits.max_buffers is some(most) and division.groups.size > most {
@@ -47,10 +49,13 @@ pub fn build_plan(
     prove rules.can_be_bound(planned.bindings, mesh, limits)
     prove rules.binds_its_reads(planned, passes[at], mesh)
     proof bindings_lead_to_originals(planned, reads[at], buffers, sources, mesh)
-    prove rules.merges_only_equals(planned, passes[at], mesh)
+    proof merges_just_equals(planned, passes[at], reads[at], sources, mesh)
+    prove rules.draws_the_mesh(planned, passes[at], buffers, sources, mesh)
     plans.push(planned)
   }
 
+  prove every buffer in buffers { rules.copies_sources(buffer, sources, mesh) }
+  proof sources_look_different(sources, passes, reads, mesh)
   Plan { buffers, passes: plans, sources, is_optimal: division.is_optimal }
 }
 
@@ -91,12 +96,6 @@ fn bind(reads: [Size], buffers: [Buffer], limits: Limits) -> List<Binding> {
   bindings
 }
 
-pub spec fn is_faithful(planned: PassPlan, pass: Pass, buffers: [Buffer], mesh: Mesh) -> Bool {
-  rules.binds_its_reads(planned, pass, mesh)
-    and rules.sees_original_bytes(planned, buffers, mesh)
-    and rules.merges_only_equals(planned, pass, mesh)
-}
-
 // Whether each of a buffer's vertices has its source's values.
 spec fn is_packed(buffer: Buffer, sources: [u32], mesh: Mesh) -> Bool {
   buffer.bytes.size == sources.size * buffer.stride and every field in buffer.fields {
@@ -111,6 +110,7 @@ spec fn is_packed(buffer: Buffer, sources: [u32], mesh: Mesh) -> Bool {
 spec fn describes(binding: Binding, reads: [Size], buffers: [Buffer]) -> Bool {
   buffer = buffers.get(binding.buffer) else return false
   binding.stride == buffer.stride
+    and binding.fields.size > 0
     and every field in binding.fields { buffer.fields.has(field) and reads.has(field.attribute) }
 }
 
@@ -129,4 +129,47 @@ proof fn bindings_lead_to_originals(
   require every binding in planned.bindings { describes(binding, reads, buffers) }
   require numbering.keeps_values(planned.triangles, sources, mesh, reads)
   claim rules.sees_original_bytes(planned, buffers, mesh)
+}
+
+proof fn merges_just_equals(
+  planned: PassPlan,
+  pass: Pass,
+  reads: [Size],
+  sources: [u32],
+  mesh: Mesh,
+) {
+  require mesh.is_well_formed(), inputs.lists_reads(reads, pass, mesh.attributes)
+  require every source in sources { source < mesh.vertex_count }
+  require numbering.keeps_values(planned.triangles, sources, mesh, reads)
+  require numbering.merges_equals(planned.triangles, mesh, reads)
+  claim rules.merges_only_equals(planned, pass, mesh), rules.merges_all_equals(planned, pass, mesh)
+  claim rules.follows_sources(planned, sources, pass, mesh)
+
+  equal_values_look_the_same(pass, reads, mesh)
+}
+
+proof fn sources_look_different(sources: [u32], passes: [Pass], reads: [List<Size>], mesh: Mesh) {
+  require mesh.is_well_formed(), reads.size == passes.size
+  require every at, pass in passes { inputs.lists_reads(reads[at], pass, mesh.attributes) }
+  require every source in sources { source < mesh.vertex_count }
+  require numbering.are_told_apart(sources, mesh, reads)
+  claim rules.has_no_repeats(sources, mesh, passes)
+
+  prove every at, pass in passes { compare_alike(pass, reads[at], mesh) } by {
+    equal_values_look_the_same(pass, reads[at], mesh)
+  }
+}
+
+// Whether the merging and the rules agree on which vertices a pass can tell apart.
+spec fn compare_alike(pass: Pass, reads: [Size], mesh: Mesh) -> Bool {
+  every a in 0..Int(mesh.vertex_count) {
+    every b in 0..Int(mesh.vertex_count) {
+      merge.are_equal(a, b, mesh, reads) == rules.look_the_same(a, b, pass, mesh)
+    }
+  }
+}
+
+proof fn equal_values_look_the_same(pass: Pass, reads: [Size], mesh: Mesh) {
+  require mesh.is_well_formed(), inputs.lists_reads(reads, pass, mesh.attributes)
+  claim compare_alike(pass, reads, mesh)
 }

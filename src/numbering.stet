@@ -6,6 +6,7 @@
 
 import ./inputs { Mesh }
 import ./merge
+import ./rules
 
 // No stored vertex has this number, since a mesh has at most this many vertices.
 const unnumbered = u32.max_value()
@@ -28,39 +29,164 @@ pub fn merge_vertices(mesh: Mesh, reads: [List<Size>]) -> Merged {
   }
 
   claim result.stands_for(mesh, reads)
+  claim never panics
+  claim terminates
 
-  var read_by_any = reads.flatten().sorted()
-  read_by_any.dedup()
+  sets = reads + [union(reads)]
+  spec read_by_any = sets[reads.size]
+  leaders = merge.leaders_for_each(mesh, sets)
+  finest = leaders[reads.size]
+  prove merge.are_leaders(finest, mesh, read_by_any)
+  sources = choose_sources(mesh.triangles, finest)
+  proof sources_differ(sources, finest, mesh, reads, read_by_any)
 
-  leaders = merge.leaders_for_each(mesh, reads + [read_by_any])
-  sources = choose_sources(mesh.triangles, leaders[reads.size])
-  lists = List.filled_by(reads.size, pass => renumber(mesh.triangles, sources, leaders[pass]))
+  var lists = List<TriangleList>()
+  for pass, set in reads {
+    invariant lists.size == pass
+    invariant every done, list in lists { list.stands_for(sources, mesh, reads[done]) }
+
+    proof sources_cover_a_subset(sources, finest, leaders[pass], mesh, read_by_any, set)
+    list = renumber(mesh.triangles, sources, leaders[pass])
+    prove list.stands_for(sources, mesh, set)
+    lists.push(list)
+  }
+
   Merged { sources, lists }
+}
+
+fn union(sets: [List<Size>]) -> List<Size> {
+  claim is_union(result, sets)
+
+  var all = sets.flatten().sorted()
+  all.dedup()
+  all
+}
+
+spec fn is_union(all: [Size], sets: [List<Size>]) -> Bool {
+  (every set in sets {
+    every index in set { all.has(index) }
+  })
+    and every index in all {
+      any set in sets { set.has(index) }
+    }
+}
+
+// A source that stands for a corner in all the passes does so in each of them.
+proof fn sources_cover_a_subset(
+  sources: [u32],
+  finest: [u32],
+  leaders: [u32],
+  mesh: Mesh,
+  all: [Size],
+  set: [Size],
+) {
+  require mesh.is_well_formed(), every index in set { all.has(index) }
+  require merge.are_leaders(finest, mesh, all), merge.are_leaders(leaders, mesh, set)
+  require are_in_range(sources, finest), covers(sources, mesh.triangles, finest)
+  claim covers(sources, mesh.triangles, leaders)
+
+  prove every a in sources {
+    every b in mesh.triangles {
+      if finest[a] == finest[b] {
+        merge.are_equal(a, b, mesh, set) and leaders[a] == leaders[b]
+      }
+    }
+  }
+}
+
+proof fn sources_differ(
+  sources: [u32],
+  finest: [u32],
+  mesh: Mesh,
+  reads: [List<Size>],
+  all: [Size],
+) {
+  require mesh.is_well_formed(), is_union(all, reads), merge.are_leaders(finest, mesh, all)
+  require are_in_range(sources, finest), sources.all_distinct(source => finest[source])
+  claim are_told_apart(sources, mesh, reads)
 }
 
 pub spec fn Merged.stands_for(self, mesh: Mesh, reads: [List<Size>]) -> Bool {
   @lists.size == reads.size
+    and @sources.size <= mesh.vertex_count
     and (every source in @sources { source < mesh.vertex_count })
-    and every pass, set in reads { keeps_values(@lists[pass].indexes, @sources, mesh, set) }
+    and rules.are_in_order_of_use(@sources, mesh.triangles)
+    and are_told_apart(@sources, mesh, reads)
+    and every pass, list in @lists { list.stands_for(@sources, mesh, reads[pass]) }
+}
+
+pub spec fn TriangleList.stands_for(self, sources: [u32], mesh: Mesh, set: [Size]) -> Bool {
+  keeps_values(@indexes, sources, mesh, set)
+    and merges_equals(@indexes, mesh, set)
+    and @vertex_count == rules.used_count(@indexes, sources.size)
 }
 
 // Whether each corner refers to a stored vertex that has the corner's values for these attributes.
 pub spec fn keeps_values(indexes: [u32], sources: [u32], mesh: Mesh, set: [Size]) -> Bool {
   indexes.size == mesh.triangles.size and every corner, vertex in mesh.triangles {
-    indexes[corner] < sources.size and every index in set {
-      mesh.attributes[index].value(sources[indexes[corner]]) == mesh.attributes[index].value(vertex)
+    indexes[corner] < sources.size and merge.are_equal(sources[indexes[corner]], vertex, mesh, set)
+  }
+}
+
+// Whether corners that have the same values for these attributes have the same index.
+pub spec fn merges_equals(indexes: [u32], mesh: Mesh, set: [Size]) -> Bool {
+  every i, a in mesh.triangles {
+    every j, b in mesh.triangles {
+      if merge.are_equal(a, b, mesh, set) { indexes[i] == indexes[j] }
     }
   }
+}
+
+// Whether any two of the sources differ for some pass.
+pub spec fn are_told_apart(sources: [u32], mesh: Mesh, reads: [List<Size>]) -> Bool {
+  every i, source in sources {
+    every j in 0..i {
+      any set in reads { not merge.are_equal(source, sources[j], mesh, set) }
+    }
+  }
+}
+
+// Whether every corner's class has one of the sources.
+spec fn covers(sources: [u32], triangles: [u32], leaders: [u32]) -> Bool {
+  every vertex in triangles {
+    any source in sources { leaders[source] == leaders[vertex] }
+  }
+}
+
+spec fn are_in_range(vertices: [u32], leaders: [u32]) -> Bool {
+  (every vertex in vertices { vertex < leaders.size })
+    and every leader in leaders { leader < leaders.size }
 }
 
 // Returns one vertex from each class that the triangles use. They're in the order of their first
 // use, so that a draw moves forward through its buffers.
 fn choose_sources(triangles: [u32], leaders: [u32]) -> List<u32> {
-  claim every source in result { source < leaders.size }
+  proved require are_in_range(triangles, leaders)
+  claim result.size <= leaders.size and are_in_range(result, leaders)
+  claim covers(result, triangles, leaders) and result.all_distinct(source => leaders[source])
+  claim rules.are_in_order_of_use(result, triangles)
+  claim never panics
+  claim terminates
 
   var is_stored = List.filled(leaders.size, false)
   var sources = List.filled(leaders.size + 1, u32(0)), count = 0
-  for vertex in triangles {
+  for corner, vertex in triangles {
+    invariant is_stored.size == leaders.size and sources.size == leaders.size + 1
+    invariant count == is_stored.count(each => each)
+    invariant every at in 0..count {
+      sources[at] < leaders.size and is_stored[leaders[sources[at]]]
+    }
+
+    invariant every leader, each in is_stored {
+      if each {
+        any at in 0..count { leaders[sources[at]] == leader }
+      }
+    }
+
+    invariant every done in 0..corner { is_stored[leaders[triangles[done]]] }
+    invariant sources[..count].all_distinct(source => leaders[source])
+    invariant rules.are_in_order_of_use(sources[..count], triangles[..corner])
+
     // First uses are hard to predict, so every corner is written, and then kept or overwritten.
     sources[count] = vertex
     count += Int(not is_stored[leaders[vertex]])
@@ -72,18 +198,29 @@ fn choose_sources(triangles: [u32], leaders: [u32]) -> List<u32> {
   sources
 }
 
-// Points each corner at the first stored vertex of its class. Every corner's class has to have one.
+// Points each corner at the first stored vertex of its class.
 fn renumber(triangles: [u32], sources: [u32], leaders: [u32]) -> TriangleList {
+  proved require are_in_range(triangles, leaders) and sources.size <= unnumbered
+  proved require every source in sources { source < leaders.size and triangles.has(source) }
+  proved require covers(sources, triangles, leaders)
   claim result.indexes.size == triangles.size
   claim every corner, index in result.indexes {
-    index < sources.size and leaders[sources[index]] == leaders[triangles[corner]]
+    is_first_of(index, leaders[triangles[corner]], sources, leaders)
   }
+
+  claim result.vertex_count == rules.used_count(result.indexes, sources.size)
+  claim never panics
+  claim terminates
 
   var numbers = List.filled(leaders.size, unnumbered), vertex_count = 0
   for number, source in sources {
+    invariant numbers.size == leaders.size
     invariant every leader, found in numbers {
-      found == unnumbered or (found < number and leaders[sources[found]] == leader)
+      found == unnumbered or (found < number and is_first_of(found, leader, sources, leaders))
     }
+
+    invariant every done in 0..number { numbers[leaders[sources[done]]] != unnumbered }
+    invariant vertex_count == range_list(0, number).count(at => is_first(at, sources, leaders))
 
     if numbers[leaders[source]] == unnumbered {
       numbers[leaders[source]] = u32(number)
@@ -91,11 +228,20 @@ fn renumber(triangles: [u32], sources: [u32], leaders: [u32]) -> TriangleList {
     }
   }
 
-  indexes = triangles.map(vertex => {
-    number = numbers[leaders[vertex]]
-    if number == unnumbered { panic("a stored vertex stands for each corner") }
-    number
-  })
-
+  indexes = triangles.map(vertex => numbers[leaders[vertex]])
+  prove every at in 0..sources.size { indexes.has(u32(at)) == is_first(at, sources, leaders) }
   TriangleList { indexes, vertex_count }
+}
+
+// Whether a stored vertex is the first of those that have this leader.
+spec fn is_first_of(number: Int, leader: Int, sources: [u32], leaders: [u32]) -> Bool {
+  0 <= number < sources.size
+    and leaders.get(sources[number]) is some(own)
+    and own == leader
+    and every earlier in 0..number { leaders[sources[earlier]] != leader }
+}
+
+spec fn is_first(number: Int, sources: [u32], leaders: [u32]) -> Bool {
+  source = sources.get(number) else return false
+  every earlier in 0..number { leaders.get(sources[earlier]) != leaders.get(source) }
 }
