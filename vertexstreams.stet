@@ -3,12 +3,12 @@
 pub module
 
 import ./src/assemble
-import ./src/draft { Item }
 import ./src/inputs
 import ./src/layout
 import ./src/numbering
 import ./src/outputs
 import ./src/problem
+import ./src/puzzle { Item }
 import ./src/rules
 import ./src/search
 

@@ -1,12 +1,21 @@
+import ./inputs { Limits }
+import ./layout { Footprint }
+import ./puzzle { Item }
+
 const roomy = Limits { max_bindings: 8, max_stride: 64, stride_alignment: 8, offset_alignment: 4 }
 
-// Pass 0 fetches 100 vertices and reads both items. Pass 1 fetches 10 and reads only the position.
-const position = Item { footprint: Footprint { size: 12, alignment: 4 }, readers: [0, 1] }
-const color = Item { footprint: Footprint { size: 4, alignment: 4 }, readers: [0] }
+const position = 0
+const color = 1
 
+// Pass 0 fetches 100 vertices and reads both items. Pass 1 fetches 10 and reads only the position.
 fn with_color_placed(limits: Limits) -> Draft {
-  var draft = Draft.new([position, color], [100, 10], limits)
-  _ = draft.place(color, 0)
+  items = [
+    Item { footprint: Footprint { size: 12, alignment: 4 }, readers: [0, 1] },
+    Item { footprint: Footprint { size: 4, alignment: 4 }, readers: [0] },
+  ]
+
+  var draft = Draft.new(Puzzle { items, weights: [100, 10], limits })
+  draft.place(color, 0)
   draft
 }
 
@@ -28,10 +37,10 @@ test "a finished draft's cost includes its padding, and undoing restores the cos
   before = draft.least_cost()
   expect before == Cost { bytes: 100 * 16 + 10 * 16, bindings: 1 }
 
-  placement = draft.place(position, 1)
+  draft.place(position, 1)
   expect draft.least_cost() == Cost { bytes: 100 * (8 + 16) + 10 * 16, bindings: 3 }
   expect draft.unpadded_bytes() == 100 * (4 + 12) + 10 * 12
 
-  draft.undo(position, placement)
+  draft.undo()
   expect draft.least_cost() == before and draft.buffer_count == 1
 }

@@ -4,9 +4,10 @@
 // places one item at a time, and drops a draft as soon as it can't beat the best division found so
 // far.
 
-import ./draft { Cost, Draft, Item, Placement }
+import ./draft { Draft }
 import ./inputs { Limits }
 import ./problem { Problem }
+import ./puzzle { Cost, Item, Puzzle, homeless }
 
 pub data Division {
   groups: List<List<Size>>,  // The indexes of each buffer's items.
@@ -15,7 +16,7 @@ pub data Division {
 
 // Items that are interchangeable. They're placed in ascending order of buffer, so that divisions
 // that only swap them aren't tried again.
-type Kind { item: Item, members: List<Size>, placements: List<Placement> = [] }
+type Kind { item: Item, members: List<Size>, placed_count: Size = 0 }
 
 // A buffer for the next item, with a cost that no division that follows from it can beat.
 type Move { buffer: Size, bound: Cost }
@@ -23,7 +24,7 @@ type Move { buffer: Size, bound: Cost }
 // One level of the search, which tries each of its moves in turn for one item.
 type Choice { kind: Size, moves: List<Move>, tried: Size = 0 }
 
-type Found { cost: Cost, groups: List<List<Size>> }
+type Found { cost: Cost, homes: List<Int>, buffer_count: Size }
 
 type Search { draft: Draft, kinds: List<Kind>, steps_left: Int, best: Found? = none }
 
@@ -32,10 +33,10 @@ type Search { draft: Draft, kinds: List<Kind>, steps_left: Int, best: Found? = n
 pub fn divide(items: [Item], weights: [u64], limits: Limits, max_steps: Size) -> Division
     fails Problem {
   if not costs_fit(items, weights, limits) { fail :too_many_bytes }
-  draft = Draft.new(items, weights.map(weight => Int(weight)), limits)
+  draft = Draft.new(Puzzle { items, weights: weights.map(weight => Int(weight)), limits })
 
   // The search would only find this out by trying every way to fill the buffers.
-  if draft.is_overfull(items) { fail :no_layout_fits }
+  if draft.is_overfull() { fail :no_layout_fits }
   var search = Search { draft, kinds: kinds_of(items), steps_left: max_steps }
 
   // A plain depth-first search would spend its whole budget revising the last few items. So the
@@ -47,7 +48,7 @@ pub fn divide(items: [Item], weights: [u64], limits: Limits, max_steps: Size) ->
   }
 
   best = search.best else fail if is_complete { :no_layout_fits } else { :out_of_steps(max_steps) }
-  Division { groups: best.groups, is_optimal: is_complete }
+  Division { groups: best.groups(), is_optimal: is_complete }
 }
 
 // Whether an Int can hold the worst cost: every pass fetching every item, each with its own
@@ -74,9 +75,13 @@ fn kinds_of(items: [Item]) -> List<Kind> {
   kinds.sorted_by(kind => (-kind.item.footprint.size, -kind.item.readers.size))
 }
 
-fn Kind.unplaced_count(self) -> Int { @members.size - @placements.size }
+fn Kind.unplaced_count(self) -> Int { @members.size - @placed_count }
 
-fn Kind.first_allowed_buffer(self) -> Size { @placements.last()?.buffer else 0 }
+fn Kind.next_member(self) -> Size { @members[@placed_count] }
+
+fn Kind.first_allowed_buffer(self, homes: [Int]) -> Size {
+  if @placed_count == 0 { 0 } else { homes[@members[@placed_count - 1]] }
+}
 
 // Runs one round of the search, and returns whether it left nothing untried.
 fn Search.explore(edit self, max_detours: Int) -> Bool {
@@ -109,7 +114,7 @@ fn Search.advance(edit self, edit path: List<Choice>) {
   cost = @draft.least_cost()
   if not @improves(cost) { return }
   if @kinds.all(kind => kind.unplaced_count() == 0) {
-    @best = Found { cost, groups: @groups() }
+    @best = Found { cost, homes: @draft.homes, buffer_count: @draft.buffer_count }
   } else if @next_choice(cost) is some(choice) {
     path.push(choice)
   }
@@ -135,8 +140,8 @@ fn Search.next_choice(edit self, least: Cost) -> Choice? {
   chosen = hardest else panic("an unfinished draft has an unplaced item")
   kind = @kinds[chosen.kind]
   var moves = List<Move>()
-  for buffer in kind.first_allowed_buffer()..=@draft.buffer_count {
-    price = @draft.price(kind.item, buffer) else continue
+  for buffer in kind.first_allowed_buffer(@draft.homes)..=@draft.buffer_count {
+    price = @draft.price(kind.next_member(), buffer) else continue
 
     // The other items' dragged bytes are left out, since two of them may drag in the same ones.
     total = bytes - chosen.own_bytes + price.own_bytes + price.dragged_bytes
@@ -159,11 +164,11 @@ type Outlook {
 
 fn Search.outlook(edit self, index: Size) -> Outlook? {
   kind = @kinds[index]
-  needed = @draft.needed_bytes(kind.item)
+  needed = @draft.needed_bytes(kind.next_member())
   var least: Outlook? = none
-  for buffer in kind.first_allowed_buffer()..=@draft.buffer_count {
+  for buffer in kind.first_allowed_buffer(@draft.homes)..=@draft.buffer_count {
     @steps_left -= 1
-    price = @draft.price(kind.item, buffer) else continue
+    price = @draft.price(kind.next_member(), buffer) else continue
     waste = Cost { bytes: price.own_bytes + price.dragged_bytes - needed, bindings: price.bindings }
     if edit least is some(outlook) {
       outlook.own_bytes = min(outlook.own_bytes, price.own_bytes)
@@ -177,22 +182,21 @@ fn Search.outlook(edit self, index: Size) -> Outlook? {
 }
 
 fn Search.place(edit self, index: Size, buffer: Size) {
-  edit kind = @kinds[index]
-  kind.placements.push(@draft.place(kind.item, buffer))
+  @draft.place(@kinds[index].next_member(), buffer)
+  @kinds[index].placed_count += 1
 }
 
 fn Search.undo(edit self, index: Size) {
-  edit kind = @kinds[index]
-  placement = kind.placements.pop() else panic("only a move that was made is undone")
-  @draft.undo(kind.item, placement)
+  @draft.undo()
+  @kinds[index].placed_count -= 1
 }
 
 // Returns the groups in an order that doesn't depend on how the search came to them.
-fn Search.groups(self) -> List<List<Size>> {
-  var groups = List.filled(@draft.buffer_count, List<Size>())
-  for kind in @kinds {
-    for at, placement in kind.placements { groups[placement.buffer].push(kind.members[at]) }
+fn Found.groups(self) -> List<List<Size>> {
+  var groups = List.filled(@buffer_count, List<Size>())
+  for member, home in @homes {
+    if home != homeless { groups[home].push(member) }
   }
 
-  groups.map(group => group.sorted()).sorted()
+  groups.sorted()
 }
