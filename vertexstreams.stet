@@ -54,13 +54,25 @@ pub fn plan(mesh: Mesh, passes: [Pass], limits: Limits, max_steps: Size = defaul
 
 // Describes each attribute to the search.
 fn items_of(attributes: [Attribute], reads: [List<Size>], limits: Limits) -> List<Item> {
-  var items = attributes.map(attribute => Item {
-    footprint: layout.footprint(attribute, limits),
-    readers: [],
-  })
+  proved require limits.is_well_formed() and inputs.have_valid_formats(attributes)
+  claim result.size == attributes.size
+  claim every index, item in result {
+    item.is_well_formed(reads.size, limits)
+      and item.footprint == layout.footprint(attributes[index], limits)
+      and every pass, set in reads { item.readers.has(pass) == set.has(index) }
+  }
 
-  for pass, indexes in reads {
-    for index in indexes { items[index].readers.push(pass) }
+  claim never panics
+  claim terminates
+
+  var items = List<Item>()
+  for index, attribute in attributes {
+    var readers = List<Size>()
+    for pass, set in reads {
+      if set.has(index) { readers.push(pass) }
+    }
+
+    items.push(Item { footprint: layout.footprint(attribute, limits), readers })
   }
 
   items

@@ -14,7 +14,7 @@ fn with_color_placed(limits: Limits) -> Draft {
     Item { footprint: Footprint { size: 4, alignment: 4 }, readers: [0] },
   ]
 
-  var draft = Draft.new(Puzzle { items, weights: [100, 10], limits })
+  var draft = Draft.new(Puzzle.new(items, [100, 10], limits) else panic("the costs are small"))
   draft.place(color, 0)
   draft
 }

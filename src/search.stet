@@ -32,8 +32,10 @@ type Search { draft: Draft, kinds: List<Kind>, steps_left: Int, best: Found? = n
 // step is pricing one item in one buffer.
 pub fn divide(items: [Item], weights: [u64], limits: Limits, max_steps: Size) -> Division
     fails Problem {
-  if not costs_fit(items, weights, limits) { fail :too_many_bytes }
-  draft = Draft.new(Puzzle { items, weights: weights.map(weight => Int(weight)), limits })
+  proved require limits.is_well_formed()
+  proved require every item in items { item.is_well_formed(weights.size, limits) }
+
+  draft = Draft.new(Puzzle.new(items, weights, limits) else fail :too_many_bytes)
 
   // The search would only find this out by trying every way to fill the buffers.
   if draft.is_overfull() { fail :no_layout_fits }
@@ -49,15 +51,6 @@ pub fn divide(items: [Item], weights: [u64], limits: Limits, max_steps: Size) ->
 
   best = search.best else fail if is_complete { :no_layout_fits } else { :out_of_steps(max_steps) }
   Division { groups: best.groups(), is_optimal: is_complete }
-}
-
-// Whether an Int can hold the worst cost: every pass fetching every item, each with its own
-// padding.
-fn costs_fit(items: [Item], weights: [u64], limits: Limits) -> Bool {
-  widest =
-    items.sum(item => item.footprint.size + item.footprint.alignment + limits.stride_alignment)
-  total_weight = Int.of(weights.sum(weight => i128(weight))) else return false
-  total_weight.checked_mul(widest) is not none
 }
 
 // Returns the kinds with the largest first, since those are the hardest to fit in later.
