@@ -1,0 +1,84 @@
+// Lemmas about sums over ranges of indexes.
+
+pub proof fn by_index<T: Exact>(xs: [T], f: fn(T) -> Int, at: fn(Int) -> Int) {
+  require every index, x in xs { at(index) == f(x) }
+  claim xs.sum(f) == range_list(0, xs.size).sum(at)
+  decreases xs.size
+
+  if xs.size > 0 { by_index(xs[..xs.size - 1], f, at) }
+}
+
+// A sum over some of the indexes is one over all of them, with zeros for the others.
+pub proof fn over_subset(subset: [Size], count: Int, f: fn(Size) -> Int, all: fn(Int) -> Int) {
+  require count >= 0
+  require every at, index in subset {
+    index < count and all(index) == f(index) and every earlier in 0..at { subset[earlier] < index }
+  }
+
+  require every index in 0..count {
+    all(index) == 0 or any each in subset { each == index }
+  }
+
+  claim subset.sum(f) == range_list(0, count).sum(all)
+  decreases count
+
+  if count > 0 {
+    if subset.size > 0 and subset[subset.size - 1] == count - 1 {
+      over_subset(subset[..subset.size - 1], count - 1, f, all)
+    } else {
+      over_subset(subset, count - 1, f, all)
+    }
+  }
+}
+
+pub proof fn ends_in_zeros(used: Int, count: Int, f: fn(Int) -> Int) {
+  require 0 <= used <= count, every index in used..count { f(index) == 0 }
+  claim range_list(0, count).sum(f) == range_list(0, used).sum(f)
+  decreases count
+
+  if count > used { ends_in_zeros(used, count - 1, f) }
+}
+
+pub proof fn has_one_term(count: Int, at: Int, f: fn(Int) -> Int) {
+  require every index in 0..count { index == at or f(index) == 0 }
+  claim range_list(0, count).sum(f) == if 0 <= at < count { f(at) } else { 0 }
+  decreases max(count, 0)
+
+  if count > 0 { has_one_term(count - 1, at, f) }
+}
+
+// Terms can be added up group by group. One whose key is negative is in no group.
+pub proof fn by_group(
+  count: Int,
+  key: fn(Int) -> Int,
+  term: fn(Int) -> Int,
+  group_sum: fn(Int) -> Int,
+) {
+  require every index in 0..count { key(index) < count and (key(index) >= 0 or term(index) == 0) }
+  require every group in 0..count {
+    group_sum(group)
+      == range_list(0, count).sum(index => if key(index) == group { term(index) } else { 0 })
+  }
+
+  claim range_list(0, count).sum(group_sum) == range_list(0, count).sum(term)
+
+  all = range_list(0, count)
+  prove every index in 0..count {
+    term(index) == all.sum(group => if key(index) == group { term(index) } else { 0 })
+  } by {
+    has_one_term(count, key(index), group => if key(index) == group { term(index) } else { 0 })
+  }
+
+  sum_by_rows_or_columns(
+    all,
+    all,
+    (group, index) => if key(index) == group { term(index) } else { 0 },
+    group_sum,
+    term,
+  )
+}
+
+pub proof fn product_grows(a: Int, b: Int, large_a: Int, large_b: Int) {
+  require 0 <= a <= large_a, 0 <= b <= large_b
+  claim 0 <= a * b <= large_a * large_b
+}
