@@ -125,7 +125,7 @@ pub spec fn Puzzle.size(self, homes: [Int], buffer: Int) -> Int {
 pub spec fn Puzzle.alignment(self, homes: [Int], buffer: Int) -> Int {
   opaque
 
-  claim result.is_power_of_two() and result >= @limits.stride_alignment
+  claim result.is_power_of_two() and @limits.stride_alignment <= result <= 1 << 56
   claim every member, home in homes {
     if home == buffer { result >= @alignment_of(member) }
   }
