@@ -8,7 +8,7 @@ import ./src/layout
 import ./src/numbering
 import ./src/outputs
 import ./src/problem
-import ./src/puzzle { Item }
+import ./src/puzzle { Item, Puzzle }
 import ./src/rules
 import ./src/search
 
@@ -48,7 +48,9 @@ pub fn plan(mesh: Mesh, passes: [Pass], limits: Limits, max_steps: Size = defaul
   merged = numbering.merge_vertices(mesh, reads)
   weights =
     List.filled_by(passes.size, at => u64(passes[at].draws) * u64(merged.lists[at].vertex_count))
-  division = search.divide(items_of(mesh.attributes, reads, limits), weights, limits, max_steps)
+  items = items_of(mesh.attributes, reads, limits)
+  puzzle = Puzzle.new(items, weights, limits) else fail :too_many_bytes
+  division = search.divide(puzzle, max_steps)
   assemble.build_plan(mesh, passes, reads, limits, merged, division)
 }
 

@@ -4,113 +4,132 @@
 // places one item at a time, and drops a draft as soon as it can't beat the best division found so
 // far.
 
-import ./draft { Draft }
-import ./inputs { Limits }
+import ./draft { Draft, Placement }
+import ./kinds { Kind, is_next }
 import ./problem { Problem }
-import ./puzzle { Cost, Item, Puzzle, homeless }
+import ./proofs/sums
+import ./proofs/totals
+import ./puzzle { Cost, Puzzle, homeless, uses_buffers }
+
+part proofs/search
 
 pub data Division {
   groups: List<List<Size>>,  // The indexes of each buffer's items.
   is_optimal: Bool,  // False if the steps ran out before every other division was ruled out.
 }
 
-// Items that are interchangeable. They're placed in ascending order of buffer, so that divisions
-// that only swap them aren't tried again.
-type Kind { item: Item, members: List<Size>, placed_count: Size = 0 }
-
 // A buffer for the next item, with a cost that no division that follows from it can beat.
 type Move { buffer: Size, bound: Cost }
 
 // One level of the search, which tries each of its moves in turn for one item.
-type Choice { kind: Size, moves: List<Move>, tried: Size = 0 }
+type Choice {
+  kind: Size,
+  moves: List<Move>,
+  tried: Size = 0,
+  member: ProofOnly<Size>,
+  start: ProofOnly<List<Int>>,  // The draft's homes before any of the moves.
+}
 
 type Found { cost: Cost, homes: List<Int>, buffer_count: Size }
 
 type Search { draft: Draft, kinds: List<Kind>, steps_left: Int, best: Found? = none }
+  claim kinds.track(@kinds, @draft.puzzle, @draft.homes)
+  claim -1 <= @steps_left
+  claim if @best is some(found) { found.solves(@draft.puzzle) }
 
-// Divides the items that some pass reads. A pass's weight is how many vertices it fetches, and a
-// step is pricing one item in one buffer.
-pub fn divide(items: [Item], weights: [u64], limits: Limits, max_steps: Size) -> Division
-    fails Problem {
-  proved require limits.is_well_formed()
-  proved require every item in items { item.is_well_formed(weights.size, limits) }
+// Divides the items that some pass reads. A step is pricing one item in one buffer.
+pub fn divide(puzzle: Puzzle, max_steps: Size) -> Division fails Problem {
+  claim succeeds or fails :no_layout_fits or fails :out_of_steps(max_steps)
+  claim never panics
+  claim terminates
 
-  draft = Draft.new(Puzzle.new(items, weights, limits) else fail :too_many_bytes)
+  draft = Draft.new(copy puzzle)
 
   // The search would only find this out by trying every way to fill the buffers.
   if draft.is_overfull() { fail :no_layout_fits }
-  var search = Search { draft, kinds: kinds_of(items), steps_left: max_steps }
+  var search = Search { draft, kinds: kinds.of(puzzle), steps_left: max_steps }
 
   // A plain depth-first search would spend its whole budget revising the last few items. So the
   // early rounds may only leave the most promising move a few times, but can do so at any level.
   var max_detours = 0, is_complete = false
   while not is_complete and search.steps_left >= 0 {
+    invariant search.draft.puzzle == puzzle and 0 <= max_detours <= puzzle.items.size
+    invariant if search.steps_left >= 0 { search.draft.history.size == 0 }
+    decreases (Int(not is_complete), search.steps_left + 1)
+
     is_complete = search.explore(max_detours)
-    max_detours = max(1, max_detours * 2)
+    max_detours = min(max(1, max_detours * 2), puzzle.items.size)
   }
 
   best = search.best else fail if is_complete { :no_layout_fits } else { :out_of_steps(max_steps) }
   Division { groups: best.groups(), is_optimal: is_complete }
 }
 
-// Returns the kinds with the largest first, since those are the hardest to fit in later.
-fn kinds_of(items: [Item]) -> List<Kind> {
-  var kinds = List<Kind>()
-  for index, item in items {
-    if item.readers.is_empty() { continue }
-    if edit kinds.first_where(kind => kind.item == item) is some(kind) {
-      kind.members.push(index)
-    } else {
-      kinds.push(Kind { item, members: [index] })
-    }
-  }
-
-  kinds.sorted_by(kind => (-kind.item.footprint.size, -kind.item.readers.size))
-}
-
-fn Kind.unplaced_count(self) -> Int { @members.size - @placed_count }
-
-fn Kind.next_member(self) -> Size { @members[@placed_count] }
-
-fn Kind.first_allowed_buffer(self, homes: [Int]) -> Size {
-  if @placed_count == 0 { 0 } else { homes[@members[@placed_count - 1]] }
-}
-
 // Runs one round of the search, and returns whether it left nothing untried.
 fn Search.explore(edit self, max_detours: Int) -> Bool {
+  proved require @draft.history.size == 0 and @steps_left >= 0
+  claim @draft.puzzle == old @draft.puzzle
+  claim if @steps_left >= 0 { @draft.history.size == 0 }
+  claim result or @steps_left < old @steps_left
+  claim never panics
+  claim terminates
+
+  spec puzzle = @draft.puzzle
   var path = List<Choice>(), detours = 0, is_complete = true
-  @advance(edit path)
-  while edit path.last() is some(choice) {
+  if @advance() is some(first) { path.push(first) }
+  while not path.is_empty() {
+    invariant @draft.puzzle == puzzle
+    invariant is_path(path, puzzle, @draft.homes, @draft.history)
+    invariant every each in path { each.is_for(@kinds, puzzle) }
+    invariant detours == path.count(each => each.tried > 1)
+    invariant (is_complete and path.size == 0) or @steps_left < old @steps_left
+    decreases (@steps_left + 1, path.size, moves_left(path))
+
     if @steps_left < 0 { return false }
-    if choice.tried > 0 { @undo(choice.kind) }
+    var choice = path.remove(path.size - 1)
+    if choice.tried > 0 { @undo(choice.kind, choice.start) }
     if choice.tried > 1 { detours -= 1 }
+    prove @draft.homes == choice.start and leads_to(path, puzzle, @draft.homes, @draft.history)
 
     has_move = choice.tried < choice.moves.size and @improves(choice.moves[choice.tried].bound)
     is_cut_off = has_move and choice.tried > 0 and detours == max_detours
     if is_cut_off { is_complete = false }
-    if is_cut_off or not has_move {
-      path.pop()
-      continue
-    }
+    if is_cut_off or not has_move { continue }
 
-    @place(choice.kind, choice.moves[choice.tried].buffer)
+    @place(choice.kind, choice.moves[choice.tried].buffer, choice.member)
     choice.tried += 1
     if choice.tried > 1 { detours += 1 }
-    @advance(edit path)
+    path.push(choice)
+    prove leads_to(path, puzzle, @draft.homes, @draft.history)
+    if @advance() is some(next) { path.push(next) }
   }
 
   is_complete
 }
 
-// Records the draft if it's finished, or else adds a level for another item if that could pay.
-fn Search.advance(edit self, edit path: List<Choice>) {
-  cost = @draft.least_cost()
-  if not @improves(cost) { return }
-  if @kinds.all(kind => kind.unplaced_count() == 0) {
-    @best = Found { cost, homes: @draft.homes, buffer_count: @draft.buffer_count }
-  } else if @next_choice(cost) is some(choice) {
-    path.push(choice)
+// Records the draft if it's finished, or else returns a level for another item if that could pay.
+fn Search.advance(edit self) -> Choice? {
+  proved require @steps_left >= 0
+  claim identical(@draft, old @draft) and @kinds == old @kinds and @steps_left <= old @steps_left
+  claim if result is some(choice) {
+    choice.is_new(@draft) and choice.is_for(@kinds, @draft.puzzle) and @steps_left < old @steps_left
   }
+
+  claim never panics
+  claim terminates
+
+  cost = @draft.least_cost()
+  if not @improves(cost) { return none }
+  if @kinds.all(kind => kind.unplaced_count() == 0) {
+    proof kinds.all_are_placed(@kinds, @draft.puzzle, @draft.homes)
+    @best = Found { cost, homes: @draft.homes, buffer_count: @draft.buffer_count }
+    return none
+  }
+
+  var steps_left = @steps_left
+  choice = next_choice(@draft, @kinds, cost, edit steps_left)
+  @steps_left = steps_left
+  choice
 }
 
 fn Search.improves(self, cost: Cost) -> Bool {
@@ -120,32 +139,87 @@ fn Search.improves(self, cost: Cost) -> Bool {
 
 // Picks the kind to place next, and lists its moves with the most promising first. Returns none if
 // some item no longer fits anywhere.
-fn Search.next_choice(edit self, least: Cost) -> Choice? {
-  var bytes = @draft.unpadded_bytes(), hardest: Outlook? = none
-  for index in 0..@kinds.size {
-    count = @kinds[index].unplaced_count()
-    if count == 0 { continue }
-    outlook = try @outlook(index)
+fn next_choice(draft: Draft, all: [Kind], least: Cost, edit steps_left: Int) -> Choice? {
+  proved require kinds.track(all, draft.puzzle, draft.homes) and steps_left >= 0
+  proved require any kind in all { kind.unplaced_count() > 0 }
+  proved require least.bindings == draft.puzzle.total_bindings(draft.homes)
+  claim -1 <= steps_left < old steps_left
+  claim if result is some(choice) { choice.is_new(draft) and choice.is_for(all, draft.puzzle) }
+  claim never panics
+  claim terminates
+
+  spec puzzle = draft.puzzle
+  spec homes = draft.homes
+  spec var floors = homes.map(_ => 0)
+  var bytes = draft.unpadded_bytes(), hardest: Outlook? = none
+  for index, kind in all {
+    invariant are_floors(floors, all[..index], puzzle, homes)
+    invariant bytes == puzzle.unpadded_bytes(homes) + floors.sum()
+    invariant -1 <= steps_left <= old steps_left
+    invariant if hardest is some(other) {
+      steps_left < old steps_left
+        and other.kind < index
+        and all[other.kind].unplaced_count() > 0
+        and floors[all[other.kind].next_member()] == other.own_bytes
+    } else {
+      every done in 0..index { all[done].unplaced_count() == 0 }
+    }
+
+    count = kind.unplaced_count()
+    if count == 0 {
+      proof floors_skip_a_kind(floors, all, index, puzzle, homes)
+      continue
+    }
+
+    tries = draft.buffer_count + 1 - kind.first_allowed_buffer(draft.homes)
+    steps_left = max(steps_left - tries, -1)
+    outlook = try outlook_for(draft, kind, index)
+    proof floors_gain_a_kind(floors, all, index, outlook.own_bytes, puzzle, homes)
+    spec floors = with_floor(floors, kind, outlook.own_bytes)
     bytes += count * outlook.own_bytes
     if not (hardest is some(other) and other.waste >= outlook.waste) { hardest = outlook }
   }
 
   chosen = hardest else panic("an unfinished draft has an unplaced item")
-  kind = @kinds[chosen.kind]
+  kind = all[chosen.kind]
+  proof kinds.next_is_next(kind, puzzle, homes)
+  moves =
+    moves_for(draft, kind, Cost { ..least, bytes: bytes - chosen.own_bytes }, proof_only(floors))
+  Choice {
+    kind: chosen.kind,
+    moves,
+    member: proof_only(kind.next_member()),
+    start: proof_only(homes),
+  }
+}
+
+// Lists the moves for a kind's next item. The least that the other items can cost is `others`.
+fn moves_for(draft: Draft, kind: Kind, others: Cost, floors: ProofOnly<List<Int>>) -> List<Move> {
+  spec puzzle = draft.puzzle
+  spec homes = draft.homes
+  proved require kind.tracks(puzzle, homes) and kind.unplaced_count() > 0
+  proved require stay_under(floors, puzzle, homes)
+  proved require others.bytes
+    == puzzle.unpadded_bytes(homes) + floors.sum() - floors[kind.next_member()]
+  proved require others.bindings == puzzle.total_bindings(homes)
+  claim every move in result { move.is_allowed(puzzle, homes, kind.next_member()) }
+  claim never panics
+  claim terminates
+
   var moves = List<Move>()
-  for buffer in kind.first_allowed_buffer(@draft.homes)..=@draft.buffer_count {
-    price = @draft.price(kind.next_member(), buffer) else continue
+  for buffer in kind.first_allowed_buffer(draft.homes)..draft.buffer_count + 1 {
+    invariant every move in moves { move.is_allowed(puzzle, homes, kind.next_member()) }
+
+    price = draft.price(kind.next_member(), buffer) else continue
+    proof bound_fits(floors, puzzle, homes, kind.next_member(), buffer)
 
     // The other items' dragged bytes are left out, since two of them may drag in the same ones.
-    total = bytes - chosen.own_bytes + price.own_bytes + price.dragged_bytes
-    moves.push(Move {
-      buffer,
-      bound: Cost { bytes: total, bindings: least.bindings + price.bindings },
-    })
+    bytes = others.bytes + price.own_bytes + price.dragged_bytes
+    moves.push(Move { buffer, bound: Cost { bytes, bindings: others.bindings + price.bindings } })
   }
 
   moves.sort_by(move => move.bound)
-  Choice { kind: chosen.kind, moves }
+  moves
 }
 
 // The least that one more item of a kind can cost, in any buffer.
@@ -155,13 +229,25 @@ type Outlook {
   waste: Cost,  // What it adds beyond the bytes that its readers need.
 }
 
-fn Search.outlook(edit self, index: Size) -> Outlook? {
-  kind = @kinds[index]
-  needed = @draft.needed_bytes(kind.next_member())
+fn outlook_for(draft: Draft, kind: Kind, index: Size) -> Outlook? {
+  spec puzzle = draft.puzzle
+  proved require kind.tracks(puzzle, draft.homes) and kind.unplaced_count() > 0
+  claim if result is some(least) {
+    least.kind == index and is_share(least.own_bytes, puzzle, kind.next_member())
+  }
+
+  claim never panics
+  claim terminates
+
+  needed = draft.needed_bytes(kind.next_member())
   var least: Outlook? = none
-  for buffer in kind.first_allowed_buffer(@draft.homes)..=@draft.buffer_count {
-    @steps_left -= 1
-    price = @draft.price(kind.next_member(), buffer) else continue
+  for buffer in kind.first_allowed_buffer(draft.homes)..draft.buffer_count + 1 {
+    invariant if least is some(outlook) {
+      outlook.kind == index and is_share(outlook.own_bytes, puzzle, kind.next_member())
+    }
+
+    price = draft.price(kind.next_member(), buffer) else continue
+    proof price_is_a_share(puzzle, draft.homes, kind.next_member(), buffer)
     waste = Cost { bytes: price.own_bytes + price.dragged_bytes - needed, bindings: price.bindings }
     if edit least is some(outlook) {
       outlook.own_bytes = min(outlook.own_bytes, price.own_bytes)
@@ -174,18 +260,49 @@ fn Search.outlook(edit self, index: Size) -> Outlook? {
   least
 }
 
-fn Search.place(edit self, index: Size, buffer: Size) {
+fn Search.place(edit self, index: Size, buffer: Size, member: ProofOnly<Size>) {
+  spec puzzle = old @draft.puzzle
+  proved require index < @kinds.size and is_next(member, puzzle, @draft.homes)
+  proved require @kinds[index].item == puzzle.items[member]
+  proved require buffer <= @draft.buffer_count
+    and puzzle.allows(@draft.homes.with_item_at(member, buffer))
+  claim @draft.homes == (old @draft.homes).with_item_at(member, buffer)
+  claim @draft.history.size == old @draft.history.size + 1
+    and @draft.history[old @draft.history.size].item == member
+  claim @draft.history[..old @draft.history.size] == old @draft.history
+  claim @has_the_rest_of(old self)
+  claim never panics
+  claim terminates
+
+  proof kinds.placing_is_tracked(@kinds, index, member, buffer, puzzle, @draft.homes)
   @draft.place(@kinds[index].next_member(), buffer)
   @kinds[index].placed_count += 1
 }
 
-fn Search.undo(edit self, index: Size) {
+fn Search.undo(edit self, index: Size, start: ProofOnly<List<Int>>) {
+  spec puzzle = old @draft.puzzle
+  proved require index < @kinds.size and @draft.history.size > 0
+  spec member = (old @draft.history)[old @draft.history.size - 1].item
+  proved require is_next(member, puzzle, start) and @kinds[index].item == puzzle.items[member]
+  proved require @draft.homes[member] != homeless
+    and start == @draft.homes.with_item_at(member, homeless)
+  claim @draft.homes == start
+    and @draft.history == (old @draft.history)[..old @draft.history.size - 1]
+  claim @has_the_rest_of(old self)
+  claim never panics
+  claim terminates
+
+  proof kinds.undoing_is_tracked(@kinds, index, member, puzzle, @draft.homes)
   @draft.undo()
   @kinds[index].placed_count -= 1
 }
 
 // Returns the groups in an order that doesn't depend on how the search came to them.
 fn Found.groups(self) -> List<List<Size>> {
+  proved require every home in @homes { homeless <= home < @buffer_count }
+  claim never panics
+  claim terminates
+
   var groups = List.filled(@buffer_count, List<Size>())
   for member, home in @homes {
     if home != homeless { groups[home].push(member) }

@@ -1,5 +1,7 @@
 import random
+import ./inputs { Limits }
 import ./layout { Footprint }
+import ./puzzle { Item }
 
 const roomy = Limits {
   max_bindings: 16,
@@ -14,61 +16,70 @@ fn item(size: Size, readers: [Size]) -> Item {
   Item { footprint: Footprint { size, alignment: 4 }, readers }
 }
 
+fn divided(items: [Item], weights: [u64], limits: Limits, max_steps: Size) -> Division
+    fails Problem {
+  divide(Puzzle.new(items, weights, limits) else fail :too_many_bytes, max_steps)
+}
+
 // Pass 0 reads everything, pass 1 the first two items, and pass 2 only the first.
 fn nested_items() -> List<Item> { [item(12, [0, 1, 2]), item(8, [0, 1]), item(12, [0])] }
 
 test "with room to spare, items share a buffer just when they have the same readers" {
   items = [item(12, [0, 1]), item(8, [0]), item(4, [0, 1]), item(4, []), item(16, [0])]
-  expect divide(items, [1, 1], roomy, plenty)
+  expect divided(items, [1, 1], roomy, plenty)
     == Division { groups: [[0, 2], [1, 4]], is_optimal: true }
 }
 
 test "when buffers are scarce, the pass that fetches the most vertices gets its way" {
   limits = each(Limits { ..roomy, max_bindings: 2 }, Limits { ..roomy, max_buffers: 2 })
-  expect divide(nested_items(), [1, 1, 9], limits, plenty).groups == [[0], [1, 2]]
-  expect divide(nested_items(), [1, 9, 1], limits, plenty).groups == [[0, 1], [2]]
+  expect divided(nested_items(), [1, 1, 9], limits, plenty).groups == [[0], [1, 2]]
+  expect divided(nested_items(), [1, 9, 1], limits, plenty).groups == [[0, 1], [2]]
 }
 
 test "an item rides for free in another's padding" {
   items = [item(12, [0, 1]), item(4, [0]), item(16, [0])]
   limits = Limits { ..roomy, stride_alignment: 16 }
-  expect divide(items, [1, 1], limits, plenty).groups == [[0, 1], [2]]
+  expect divided(items, [1, 1], limits, plenty).groups == [[0, 1], [2]]
 }
 
 test "a tight fit is found where taking the largest first would miss it" {
   items = [12, 12, 8, 8, 8, 8].map(size => item(size, [0]))
   limits = Limits { ..roomy, max_bindings: 2, max_stride: 28 }
-  expect divide(items, [1], limits, plenty).groups == [[0, 2, 3], [1, 4, 5]]
-  expect divide(items, [1], Limits { ..limits, max_stride: 27 }, plenty) fails :no_layout_fits
+  expect divided(items, [1], limits, plenty).groups == [[0, 2, 3], [1, 4, 5]]
+  expect divided(items, [1], Limits { ..limits, max_stride: 27 }, plenty) fails :no_layout_fits
 }
 
 test "among divisions that fetch as few bytes, the one with the fewest bindings wins" {
   // Two buffers are needed, and the last item adds no binding only if it joins the second.
   items = [item(24, [0]), item(16, [0, 1]), item(4, [0, 1])]
   limits = Limits { ..roomy, max_stride: 36 }
-  expect divide(items, [each(0, 1), 0], limits, plenty).groups == [[0], [1, 2]]
+  expect divided(items, [each(0, 1), 0], limits, plenty).groups == [[0], [1, 2]]
 
   // The first item has room for only one of the others, and should take the one with its reader.
   apart = [item(16, [2]), item(8, [2]), item(8, [0, 1])]
-  expect divide(apart, [0, 0, 0], Limits { ..roomy, max_stride: 24, max_buffers: 2 }, plenty).groups
-    == [[0, 1], [2]]
+  expect divided(
+    apart,
+    [0, 0, 0],
+    Limits { ..roomy, max_stride: 24, max_buffers: 2 },
+    plenty,
+  ).groups == [[0, 1], [2]]
 }
 
 test "a search that's cut short says so" {
-  expect divide(nested_items(), [1, 1, 1], roomy, 2) fails :out_of_steps(2)
+  expect divided(nested_items(), [1, 1, 1], roomy, 2) fails :out_of_steps(2)
 }
 
 test "too many bytes for the buffers are refused without a search" {
   items = List.filled_by(30, index => item(4 + 4 * index, [0]))  // These total 1860 bytes.
   narrow = Limits { ..roomy, max_stride: 467 }
   limits = each(Limits { ..narrow, max_bindings: 4 }, Limits { ..narrow, max_buffers: 4 })
-  expect divide(items, [1], limits, 0) fails :no_layout_fits
-  expect divide(items, [1], Limits { ..limits, max_stride: 468 }, 100_000).groups.size == 4
+  expect divided(items, [1], limits, 0) fails :no_layout_fits
+  expect divided(items, [1], Limits { ..limits, max_stride: 468 }, 100_000).groups.size == 4
 }
 
 test "costs that are too large to count are refused" {
   weight = each(u64.max_value(), u64(1) << 60)
-  expect divide(nested_items(), [1, 1, weight], roomy, plenty) fails :too_many_bytes
+  expect divided(nested_items(), [1, 1, weight], roomy, plenty) fails :too_many_bytes
 }
 
 data Case { items: List<Item>, weights: List<u64>, limits: Limits }
@@ -131,7 +142,7 @@ fn Case.expect_plain_verdicts(self) {
   var groups = List<List<Size>>(), earlier: (Int, Int)? = none
   best = @plain_best(edit groups, 0)
   for max_steps in [10, 30, 60, 100, 200, plenty] {
-    division = divide(@items, @weights, @limits, max_steps) catch e {
+    division = divided(@items, @weights, @limits, max_steps) catch e {
       expect if e is :no_layout_fits {
         best is none
       } else {
