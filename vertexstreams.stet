@@ -40,6 +40,9 @@ pub fn plan(mesh: Mesh, passes: [Pass], limits: Limits, max_steps: Size = defaul
     }
   }
 
+  claim never panics
+  claim terminates
+
   inputs.check_mesh(mesh)
   inputs.check_limits(limits)
   reads = passes.map(pass => inputs.resolve_reads(pass, mesh.attributes))
@@ -50,8 +53,9 @@ pub fn plan(mesh: Mesh, passes: [Pass], limits: Limits, max_steps: Size = defaul
     List.filled_by(passes.size, at => u64(passes[at].draws) * u64(merged.lists[at].vertex_count))
   items = items_of(mesh.attributes, reads, limits)
   puzzle = Puzzle.new(items, weights, limits) else fail :too_many_bytes
+  prove assemble.is_puzzle_for(puzzle, mesh, reads, limits)
   division = search.divide(puzzle, max_steps)
-  assemble.build_plan(mesh, passes, reads, limits, merged, division)
+  assemble.build_plan(mesh, passes, reads, limits, merged, division, proof_only(puzzle))
 }
 
 // Describes each attribute to the search.
@@ -60,7 +64,8 @@ fn items_of(attributes: [Attribute], reads: [List<Size>], limits: Limits) -> Lis
   claim result.size == attributes.size
   claim every index, item in result {
     item.is_well_formed(reads.size, limits)
-      and item.footprint == layout.footprint(attributes[index], limits)
+      and item.footprint.size == layout.size_on(attributes[index], limits)
+      and item.footprint.alignment == layout.alignment_on(attributes[index], limits)
       and every pass, set in reads { item.readers.has(pass) == set.has(index) }
   }
 

@@ -1,14 +1,15 @@
 // Turns a division of the attributes into buffers and bindings.
-//
-// The search that chose the division isn't proved, so its answer is checked here before anyone can
-// draw with it.
 
+import ./groups
 import ./inputs { Limits, Mesh, Pass }
-import ./layout
+import ./layout { Field }
 import ./merge
 import ./numbering { Merged }
 import ./outputs { Binding, Buffer, PassPlan, Plan }
 import ./pack
+import ./problem { Problem }
+import ./proofs/sums
+import ./puzzle { Puzzle }
 import ./rules
 import ./search { Division }
 
@@ -19,29 +20,47 @@ pub fn build_plan(
   limits: Limits,
   take merged: Merged,
   division: Division,
-) -> Plan {
+  puzzle: ProofOnly<Puzzle>,
+) -> Plan fails Problem {
   proved require mesh.is_well_formed() and limits.is_well_formed()
   proved require reads.size == passes.size and merged.stands_for(mesh, reads)
   proved require every at, pass in passes { inputs.lists_reads(reads[at], pass, mesh.attributes) }
-  claim rules.fits_device(result, mesh, limits)
-  claim rules.stores_its_sources(result, mesh, passes)
-  claim result.passes.size == passes.size
-  claim every at, planned in result.passes {
-    rules.draws_the_mesh(planned, passes[at], result.buffers, result.sources, mesh)
+  proved require is_puzzle_for(puzzle, mesh, reads, limits)
+    and groups.keep_to_limits(division.groups, puzzle)
+  claim succeeds or (fails :too_many_bytes and mesh.vertex_count > 1 << 31)
+  claim if succeeds { rules.fits_device(result, mesh, limits) }
+  claim if succeeds { rules.stores_its_sources(result, mesh, passes) }
+  claim if succeeds {
+    result.passes.size == passes.size and every at, planned in result.passes {
+      rules.draws_the_mesh(planned, passes[at], result.buffers, result.sources, mesh)
+    }
   }
 
-  if limits.max_buffers is some(most) and division.groups.size > most {
-    panic("the search keeps to max_buffers")
-  }
+  claim never panics
+  claim terminates
 
   Merged { sources, lists } = take merged
-  buffers = division.groups.map(group => build_buffer(group, mesh, sources, limits))
+  var buffers = List<Buffer>()
+  for index, group in division.groups {
+    invariant buffers.size == index
+    invariant every done, buffer in buffers { is_built_from(buffer, division.groups[done], puzzle) }
+    invariant every buffer in buffers {
+      rules.is_legal(buffer.stride, buffer.fields, mesh, limits)
+        and is_packed(buffer, sources, mesh)
+    }
+
+    proof stride_holds_group(group, puzzle, mesh, reads, limits)
+    buffers.push(
+      build_buffer(group, mesh, sources, limits, proof_only(groups.stride(group, puzzle)))
+    )
+  }
 
   var plans = List<PassPlan>()
   for at, list in take lists {
+    proof buffers_match_groups(buffers, division.groups, reads[at], puzzle, at)
     planned = PassPlan {
       name: passes[at].name,
-      bindings: bind(reads[at], buffers, limits),
+      bindings: bind(reads[at], buffers),
       triangles: list.indexes,
       vertex_count: list.vertex_count,
     }
@@ -59,41 +78,162 @@ pub fn build_plan(
   Plan { buffers, passes: plans, sources, is_optimal: division.is_optimal }
 }
 
-fn build_buffer(group: [Size], mesh: Mesh, sources: [u32], limits: Limits) -> Buffer {
+// The group is known to fit in a stride of `room`.
+fn build_buffer(
+  group: [Size],
+  mesh: Mesh,
+  sources: [u32],
+  limits: Limits,
+  room: ProofOnly<Int>,
+) -> Buffer fails Problem {
   proved require mesh.is_well_formed() and limits.is_well_formed()
-  claim rules.is_legal(result.stride, result.fields, mesh, limits)
-  claim is_packed(result, sources, mesh)
+  proved require every index in group { index < mesh.attributes.size }
+  proved require layout.can_hold(room, group, mesh.attributes, limits) and room <= limits.max_stride
+  proved require every source in sources { source < mesh.vertex_count }
+  claim succeeds or (fails :too_many_bytes and sources.size > 1 << 31)
+  claim if succeeds { rules.is_legal(result.stride, result.fields, mesh, limits) }
+  claim if succeeds { is_packed(result, sources, mesh) }
+  claim if succeeds {
+    result.stride <= room and layout.has_just(result.fields, group)
+  }
+
+  claim never panics
+  claim terminates
 
   arranged = layout.arrange(group, mesh.attributes, limits)
-  if arranged.stride > limits.max_stride { panic("the search keeps to max_stride") }
+  if sources.size.checked_mul(arranged.stride) is none { fail :too_many_bytes }
   bytes = pack.interleave(mesh.attributes, arranged, sources)
   Buffer { stride: arranged.stride, fields: arranged.fields, bytes }
 }
 
-fn bind(reads: [Size], buffers: [Buffer], limits: Limits) -> List<Binding> {
-  claim result.size <= limits.max_bindings
+fn bind(reads: [Size], buffers: [Buffer]) -> List<Binding> {
+  claim result.size == bound_count(reads, buffers)
+  claim result.sum(binding => binding.stride) == bound_strides(reads, buffers)
   claim every binding in result { describes(binding, reads, buffers) }
   claim every index in reads {
-    any binding in result {
-      any field in binding.fields { field.attribute == index }
+    if any buffer in buffers { has_field(buffer.fields, index) } {
+      any binding in result { has_field(binding.fields, index) }
     }
   }
 
+  claim never panics
+  claim terminates
+
   var bindings = List<Binding>()
   for index, buffer in buffers {
+    invariant bindings.size == bound_count(reads, buffers[..index])
+    invariant bindings.sum(binding => binding.stride) == bound_strides(reads, buffers[..index])
+    invariant every read in reads {
+      if any done in 0..index { has_field(buffers[done].fields, read) } {
+        any binding in bindings { has_field(binding.fields, read) }
+      }
+    }
+
     fields = buffer.fields.filter(field => reads.has(field.attribute))
     if fields.is_empty() { continue }
     bindings.push(Binding { buffer: index, stride: buffer.stride, fields })
   }
 
-  if bindings.size > limits.max_bindings { panic("the search keeps to max_bindings") }
-  for index in reads {
-    if not bindings.any(binding => binding.fields.any(field => field.attribute == index)) {
-      panic("the search places every attribute that's read")
+  bindings
+}
+
+// Whether the puzzle has an item for each attribute, and a weight for each pass.
+pub spec fn is_puzzle_for(puzzle: Puzzle, mesh: Mesh, reads: [List<Size>], limits: Limits) -> Bool {
+  puzzle.limits == limits
+    and puzzle.items.size == mesh.attributes.size
+    and puzzle.weights.size == reads.size
+    and every index, attribute in mesh.attributes {
+      puzzle.size_of(index) == layout.size_on(attribute, limits)
+        and puzzle.alignment_of(index) == layout.alignment_on(attribute, limits)
+        and every pass, set in reads { puzzle.reads(pass, index) == set.has(index) }
     }
+}
+
+spec fn has_field(fields: [Field], index: Int) -> Bool {
+  any field in fields { field.attribute == index }
+}
+
+spec fn is_bound(buffer: Buffer, reads: [Size]) -> Bool {
+  any field in buffer.fields { reads.has(field.attribute) }
+}
+
+spec fn bound_count(reads: [Size], buffers: [Buffer]) -> Int {
+  buffers.sum(buffer => Int(is_bound(buffer, reads)))
+}
+
+spec fn bound_strides(reads: [Size], buffers: [Buffer]) -> Int {
+  buffers.sum(buffer => if is_bound(buffer, reads) { Int(buffer.stride) } else { 0 })
+}
+
+spec fn is_built_from(buffer: Buffer, group: [Size], puzzle: Puzzle) -> Bool {
+  buffer.stride <= groups.stride(group, puzzle) and layout.has_just(buffer.fields, group)
+}
+
+proof fn stride_holds_group(
+  group: [Size],
+  puzzle: Puzzle,
+  mesh: Mesh,
+  reads: [List<Size>],
+  limits: Limits,
+) {
+  require is_puzzle_for(puzzle, mesh, reads, limits),
+    every member in group { puzzle.is_read(member) }
+  claim layout.can_hold(groups.stride(group, puzzle), group, mesh.attributes, limits)
+
+  stride = groups.stride(group, puzzle)
+  strictest = groups.alignment(group, puzzle)
+  size = group.sum(member => puzzle.size_of(member))
+  prove size == layout.total_size(group, mesh.attributes, limits)
+  layout.rounding_gives_next_multiple(size, strictest)
+  layout.weaker_alignment_holds(stride, strictest, limits.stride_alignment)
+  prove every member in group { stride % puzzle.alignment_of(member) == 0 } by {
+    layout.weaker_alignment_holds(stride, strictest, puzzle.alignment_of(member))
+  }
+}
+
+proof fn buffers_match_groups(
+  buffers: [Buffer],
+  all: [List<Size>],
+  reads: [Size],
+  puzzle: Puzzle,
+  pass: Int,
+) {
+  require 0 <= pass < puzzle.weights.size, groups.keep_to_limits(all, puzzle)
+  require buffers.size == all.size,
+    every index, buffer in buffers { is_built_from(buffer, all[index], puzzle) }
+  require every index in reads { index < puzzle.items.size }
+  require every index in 0..puzzle.items.size { puzzle.reads(pass, index) == reads.has(index) }
+  claim bound_count(reads, buffers)
+    == groups.bindings(all, puzzle, pass)
+    <= puzzle.limits.max_bindings
+  claim bound_strides(reads, buffers) <= groups.fetched(all, puzzle, pass)
+  claim every index in reads {
+    any buffer in buffers { has_field(buffer.fields, index) }
   }
 
-  bindings
+  prove every index, buffer in buffers {
+    is_bound(buffer, reads) == groups.is_bound(all[index], puzzle, pass)
+  }
+
+  sums.pairwise(
+    buffers,
+    all,
+    buffer => Int(is_bound(buffer, reads)),
+    group => Int(groups.is_bound(group, puzzle, pass)),
+  )
+  sums.pairwise(
+    all,
+    buffers,
+    group => Int(groups.is_bound(group, puzzle, pass)),
+    buffer => Int(is_bound(buffer, reads)),
+  )
+  sums.pairwise(
+    buffers,
+    all,
+    buffer => if is_bound(buffer, reads) { Int(buffer.stride) } else { 0 },
+    group => if groups.is_bound(group, puzzle, pass) { groups.stride(group, puzzle) } else { 0 },
+  )
+  prove every index in reads { puzzle.is_read(index) }
 }
 
 // Whether each of a buffer's vertices has its source's values.

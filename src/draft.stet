@@ -1,8 +1,9 @@
 // A division of attributes among buffers that's still being made, with what it costs so far.
 
+import ./layout { rounded }
 import ./proofs/sums
 import ./proofs/totals
-import ./puzzle { Cost, Puzzle, homeless, rounded, uses_buffers }
+import ./puzzle { Cost, Puzzle, homeless, uses_buffers }
 
 part proofs/draft
 

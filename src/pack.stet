@@ -10,6 +10,8 @@ const block_vertices = 512
 // Returns a buffer whose vertices are copies of `sources`, with zeros for padding.
 pub fn interleave(attributes: [Attribute], arranged: Layout, sources: [u32]) -> List<u8> {
   proved require layout.are_apart(arranged.stride, arranged.fields, attributes)
+  proved require sources.size * arranged.stride <= Int.max_value()
+  proved require every attribute in attributes { has_values_for(attribute, sources) }
   claim result.size == sources.size * arranged.stride
   claim every field in arranged.fields {
     every vertex, source in sources {
@@ -17,6 +19,9 @@ pub fn interleave(attributes: [Attribute], arranged: Layout, sources: [u32]) -> 
       holds(stored, field.offset, attributes[field.attribute], source)
     }
   }
+
+  claim never panics
+  claim terminates
 
   stride = arranged.stride
   var bytes = List.filled(sources.size * stride, u8(0)), start = 0
@@ -33,6 +38,11 @@ pub fn interleave(attributes: [Attribute], arranged: Layout, sources: [u32]) -> 
   bytes
 }
 
+pub spec fn has_values_for(attribute: Attribute, sources: [u32]) -> Bool {
+  attribute.size > 0
+    and every source in sources { (Int(source) + 1) * attribute.size <= attribute.bytes.size }
+}
+
 // Whether one stored vertex has a source's value at an offset.
 pub spec fn holds(stored: [u8], offset: Size, attribute: Attribute, source: u32) -> Bool {
   (Int(source) + 1) * attribute.size <= attribute.bytes.size
@@ -47,7 +57,10 @@ fn fill(edit bytes: [u8], strip: Strip, attribute: Attribute, sources: [u32]) {
   proved require bytes.size == sources.size * strip.stride
   proved require strip.start <= strip.end <= sources.size
   proved require strip.offset + attribute.size <= strip.stride
+  proved require has_values_for(attribute, sources)
   claim is_filled(bytes, old bytes, strip, attribute, sources)
+  claim never panics
+  claim terminates
 
   Strip { stride, offset, start, end } = strip
   sizes.specialize(attribute.size, size => {

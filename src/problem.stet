@@ -25,7 +25,7 @@ Problem is Shown {
       :missing_vertex(corner) => "corner {corner} refers to a vertex that the mesh doesn't have"
       :unknown_attribute(pass, name) => "pass {pass} reads {name}, which the mesh doesn't have"
       :bad_alignment(alignment) => "the device's alignment of {alignment} isn't a power of two"
-      :too_many_bytes => "the passes could fetch more bytes than an Int can count"
+      :too_many_bytes => "the plan could store or fetch more bytes than an Int can count"
       :no_layout_fits =>
         "the attributes can't fit within the device's limits on buffers and strides"
       :out_of_steps(steps) => "no layout was found in {steps} steps, so try a larger max_steps"

@@ -1,7 +1,7 @@
 // What the search has to solve, and what a division of its items comes to.
 
 import ./inputs { Limits }
-import ./layout { Footprint }
+import ./layout { Footprint, rounded }
 
 // All that matters about an attribute when choosing its buffer.
 pub data Item { footprint: Footprint, readers: List<Size> }
@@ -147,10 +147,6 @@ pub spec fn Puzzle.stride(self, homes: [Int], buffer: Int) -> Int {
   claim result >= 0
 
   rounded(@size(homes, buffer), @alignment(homes, buffer))
-}
-
-pub spec fn rounded(size: Int, alignment: Int) -> Int {
-  if alignment <= 0 { size } else { size + alignment - 1 - (size + alignment - 1) % alignment }
 }
 
 // How many of a buffer's items a pass reads.

@@ -5,6 +5,7 @@
 // far.
 
 import ./draft { Draft, Placement }
+import ./groups
 import ./kinds { Kind, is_next }
 import ./problem { Problem }
 import ./proofs/sums
@@ -39,6 +40,7 @@ type Search { draft: Draft, kinds: List<Kind>, steps_left: Int, best: Found? = n
 
 // Divides the items that some pass reads. A step is pricing one item in one buffer.
 pub fn divide(puzzle: Puzzle, max_steps: Size) -> Division fails Problem {
+  claim if succeeds { groups.keep_to_limits(result.groups, puzzle) }
   claim succeeds or fails :no_layout_fits or fails :out_of_steps(max_steps)
   claim never panics
   claim terminates
@@ -62,7 +64,10 @@ pub fn divide(puzzle: Puzzle, max_steps: Size) -> Division fails Problem {
   }
 
   best = search.best else fail if is_complete { :no_layout_fits } else { :out_of_steps(max_steps) }
-  Division { groups: best.groups(), is_optimal: is_complete }
+  Division {
+    groups: groups.of(best.homes, best.buffer_count, proof_only(puzzle)),
+    is_optimal: is_complete,
+  }
 }
 
 // Runs one round of the search, and returns whether it left nothing untried.
@@ -295,18 +300,4 @@ fn Search.undo(edit self, index: Size, start: ProofOnly<List<Int>>) {
   proof kinds.undoing_is_tracked(@kinds, index, member, puzzle, @draft.homes)
   @draft.undo()
   @kinds[index].placed_count -= 1
-}
-
-// Returns the groups in an order that doesn't depend on how the search came to them.
-fn Found.groups(self) -> List<List<Size>> {
-  proved require every home in @homes { homeless <= home < @buffer_count }
-  claim never panics
-  claim terminates
-
-  var groups = List.filled(@buffer_count, List<Size>())
-  for member, home in @homes {
-    if home != homeless { groups[home].push(member) }
-  }
-
-  groups.sorted()
 }

@@ -82,3 +82,11 @@ pub proof fn product_grows(a: Int, b: Int, large_a: Int, large_b: Int) {
   require 0 <= a <= large_a, 0 <= b <= large_b
   claim 0 <= a * b <= large_a * large_b
 }
+
+pub proof fn pairwise<A: Exact, B: Exact>(a: [A], b: [B], f: fn(A) -> Int, g: fn(B) -> Int) {
+  require a.size == b.size, every index, each in a { f(each) <= g(b[index]) }
+  claim a.sum(f) <= b.sum(g)
+  decreases a.size
+
+  if a.size > 0 { pairwise(a[..a.size - 1], b[..b.size - 1], f, g) }
+}

@@ -1,6 +1,7 @@
 // Lemmas about a division's totals: how placing an item changes them, and why an Int holds them.
 
-import ../puzzle { Puzzle, home_of, homeless, rounded }
+import ../layout { rounded }
+import ../puzzle { Puzzle, home_of, homeless }
 import ./sums
 
 pub spec fn is_division(puzzle: Puzzle, homes: [Int]) -> Bool {
