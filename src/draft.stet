@@ -4,6 +4,7 @@ import ./layout { rounded }
 import ./proofs/sums
 import ./proofs/totals
 import ./puzzle { Cost, Puzzle, homeless, uses_buffers }
+import ./rivals { Rival, are_ruled_out }
 
 part proofs/draft
 
@@ -85,6 +86,7 @@ fn empty_buffer(puzzle: Puzzle) -> Buffer {
 // Whether the items would overflow the buffers even if they could be cut to fit. Call it before any
 // is placed.
 pub fn Draft.is_overfull(self) -> Bool {
+  claim if result { are_ruled_out(@homes, none, @puzzle) }
   claim never panics
   claim terminates
 
@@ -93,6 +95,7 @@ pub fn Draft.is_overfull(self) -> Bool {
     .round_down(max(@puzzle.limits.stride_alignment, @puzzle.limits.offset_alignment))
   total =
     @puzzle.items.sum(item => if item.readers.is_empty() { 0 } else { Int(item.footprint.size) })
+  proof nothing_fits_if_overfull(@puzzle, @homes, stride)
   if @puzzle.limits.max_buffers is some(most) and u64(total) > stride * most { return true }
   @unplaced.any(size => u64(size) > stride * @puzzle.limits.max_bindings)
 }
@@ -293,6 +296,10 @@ pub fn Draft.unpadded_bytes(self) -> Int {
 pub fn Draft.least_cost(self) -> Cost {
   claim result.bytes == @puzzle.least_bytes(@homes)
     and result.bindings == @puzzle.total_bindings(@homes)
+  claim are_ruled_out(@homes, result, @puzzle) by {
+    rivals.least_cost_is_a_bound(@homes, result, @puzzle)
+  }
+
   claim never panics
   claim terminates
 

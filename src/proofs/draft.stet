@@ -393,3 +393,118 @@ proof fn one_more_buffer(puzzle: Puzzle, homes: [Int], pass: Int, index: Int) {
   totals.fetches_fit(puzzle, homes, pass)
   prove puzzle.size(homes, index) <= puzzle.stride(homes, index)
 }
+
+spec fn read_total(puzzle: Puzzle) -> Int {
+  puzzle.items.sum(item => if item.readers.is_empty() { 0 } else { Int(item.footprint.size) })
+}
+
+// Whether this is the longest stride that a buffer with any item in it can have.
+spec fn is_longest_stride(stride: Int, puzzle: Puzzle) -> Bool {
+  step = max(puzzle.limits.stride_alignment, puzzle.limits.offset_alignment)
+  stride >= 0 and stride % step == 0 and puzzle.limits.max_stride < stride + step
+}
+
+proof fn buffer_is_within_longest(rival: Rival, puzzle: Puzzle, stride: Int, index: Int) {
+  require rival.is_legal(puzzle), is_longest_stride(stride, puzzle), 0 <= index < puzzle.items.size
+  claim puzzle.size(rival.homes, index) <= stride
+  claim index < (puzzle.limits.max_buffers else puzzle.items.size)
+    or puzzle.size(rival.homes, index) == 0
+
+  if rival.homes.find(index) is some(member) {
+    step = Int(max(puzzle.limits.stride_alignment, puzzle.limits.offset_alignment))
+    layout.weaker_alignment_holds(
+      rival.stride(index),
+      puzzle.alignment_of(member),
+      puzzle.limits.offset_alignment,
+    )
+    prove rival.stride(index) % step == 0
+    if rival.stride(index) > stride {
+      layout.next_multiple_is_least(stride + 1, step, stride + step, rival.stride(index))
+    }
+  } else {
+    totals.unused_buffer_is_empty(puzzle, rival.homes, index)
+  }
+}
+
+proof fn items_fit_in_buffers(rival: Rival, puzzle: Puzzle, stride: Int, most: Int) {
+  require rival.is_legal(puzzle),
+    is_longest_stride(stride, puzzle),
+    puzzle.limits.max_buffers is some(limit) and limit == most
+  claim read_total(puzzle) <= stride * most
+
+  used = min(most, puzzle.items.size)
+  prove every index in 0..puzzle.items.size {
+    puzzle.size(rival.homes, index) <= stride
+      and (index < used or puzzle.size(rival.homes, index) == 0)
+  } by {
+    buffer_is_within_longest(rival, puzzle, stride, index)
+  }
+
+  sums.by_index(
+    puzzle.items,
+    item => if item.readers.is_empty() { 0 } else { Int(item.footprint.size) },
+    member => if puzzle.is_read(member) { puzzle.size_of(member) } else { 0 },
+  )
+  totals.sizes_by_item(
+    puzzle,
+    rival.homes,
+    _ => 1,
+    index => puzzle.size(rival.homes, index),
+    member => if puzzle.is_read(member) { puzzle.size_of(member) } else { 0 },
+  )
+  sums.ends_in_zeros(used, puzzle.items.size, index => puzzle.size(rival.homes, index))
+  sum_bounds(range_list(0, used), index => puzzle.size(rival.homes, index), 0, stride)
+  sums.product_grows(stride, used, stride, most)
+}
+
+proof fn reads_fit_in_bindings(rival: Rival, puzzle: Puzzle, homes: [Int], stride: Int, pass: Int) {
+  require rival.is_legal(puzzle),
+    rival.extends(homes),
+    is_longest_stride(stride, puzzle),
+    0 <= pass < puzzle.weights.size
+  claim puzzle.unplaced(homes, pass) <= stride * puzzle.limits.max_bindings
+
+  all = range_list(0, puzzle.items.size)
+  rivals.fetches_the_least(rival, puzzle, homes, pass)
+  prove every index in 0..puzzle.items.size { puzzle.size(rival.homes, index) <= stride } by {
+    buffer_is_within_longest(rival, puzzle, stride, index)
+  }
+
+  sum_scaled(
+    all,
+    stride,
+    index => Int(puzzle.binds(rival.homes, index, pass)),
+    index => if puzzle.binds(rival.homes, index, pass) { stride } else { 0 },
+  )
+  prove puzzle.bound_size(rival.homes, pass) <= stride * puzzle.bindings(rival.homes, pass)
+  sums.product_grows(stride, puzzle.bindings(rival.homes, pass), stride, puzzle.limits.max_bindings)
+}
+
+proof fn nothing_fits_if_overfull(puzzle: Puzzle, homes: [Int], stride: Int) {
+  require is_longest_stride(stride, puzzle)
+
+  spec most = puzzle.limits.max_buffers else 0
+  claim if puzzle.limits.max_buffers is not none and read_total(puzzle) > stride * most {
+    are_ruled_out(homes, none, puzzle)
+  } by {
+    prove every rival: Rival {
+      if rival.is_legal(puzzle) { read_total(puzzle) <= stride * most }
+    } by {
+      items_fit_in_buffers(rival, puzzle, stride, most)
+    }
+  }
+
+  claim every pass in 0..puzzle.weights.size {
+    if puzzle.unplaced(homes, pass) > stride * puzzle.limits.max_bindings {
+      are_ruled_out(homes, none, puzzle)
+    }
+  } by {
+    prove every rival: Rival {
+      if rival.is_legal(puzzle) and rival.extends(homes) {
+        puzzle.unplaced(homes, pass) <= stride * puzzle.limits.max_bindings
+      }
+    } by {
+      reads_fit_in_bindings(rival, puzzle, homes, stride, pass)
+    }
+  }
+}

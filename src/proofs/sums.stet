@@ -90,3 +90,26 @@ pub proof fn pairwise<A: Exact, B: Exact>(a: [A], b: [B], f: fn(A) -> Int, g: fn
 
   if a.size > 0 { pairwise(a[..a.size - 1], b[..b.size - 1], f, g) }
 }
+
+// Returns the index that's at `index` once `a` and `b` have changed places.
+pub spec fn swapped(index: Int, a: Int, b: Int) -> Int {
+  if index == a { b } else if index == b { a } else { index }
+}
+
+pub proof fn ignores_swap(count: Int, a: Int, b: Int, f: fn(Int) -> Int, g: fn(Int) -> Int) {
+  require 0 <= a < count,
+    0 <= b < count,
+    every index in 0..count { g(index) == f(swapped(index, a, b)) }
+  claim range_list(0, count).sum(g) == range_list(0, count).sum(f)
+
+  sum_differs_at(range_list(0, count), a, f, index => if index == a { f(b) } else { f(index) })
+  sum_differs_at(range_list(0, count), b, index => if index == a { f(b) } else { f(index) }, g)
+}
+
+pub proof fn of_multiples(count: Int, step: Int, f: fn(Int) -> Int) {
+  require step > 0, every index in 0..count { f(index) % step == 0 }
+  claim range_list(0, count).sum(f) % step == 0
+  decreases max(count, 0)
+
+  if count > 0 { of_multiples(count - 1, step, f) }
+}
