@@ -3,6 +3,7 @@
 import ./layout { rounded }
 import ./proofs/sums
 import ./puzzle { Puzzle, home_of, homeless, uses_buffers }
+import ./rivals { Rival }
 
 // Returns the groups in an order that doesn't depend on how the search came to them.
 pub fn of(homes: [Int], count: Size, puzzle: ProofOnly<Puzzle>) -> List<List<Size>> {
@@ -78,6 +79,26 @@ pub spec fn cost_as_much(groups: [List<Size>], puzzle: Puzzle, homes: [Int]) -> 
   every pass in 0..puzzle.weights.size {
     bindings(groups, puzzle, pass) == puzzle.bindings(homes, pass)
       and fetched(groups, puzzle, pass) == puzzle.fetched(homes, pass)
+  }
+}
+
+pub spec fn bytes(groups: [List<Size>], puzzle: Puzzle) -> Int {
+  range_list(0, puzzle.weights.size)
+    .sum(pass => puzzle.weight_of(pass) * fetched(groups, puzzle, pass))
+}
+
+pub spec fn total_bindings(groups: [List<Size>], puzzle: Puzzle) -> Int {
+  range_list(0, puzzle.weights.size).sum(pass => bindings(groups, puzzle, pass))
+}
+
+// Whether no layout fetches fewer bytes, or as few with fewer bindings.
+pub spec fn are_unbeaten(groups: [List<Size>], puzzle: Puzzle) -> Bool {
+  every rival: Rival {
+    if rival.is_legal(puzzle) {
+      bytes(groups, puzzle) < rival.bytes(puzzle)
+        or (bytes(groups, puzzle) == rival.bytes(puzzle)
+          and total_bindings(groups, puzzle) <= puzzle.total_bindings(rival.homes))
+    }
   }
 }
 

@@ -9,9 +9,12 @@ import ./groups
 import ./kinds { Kind, is_next }
 import ./problem { Problem }
 import ./proofs/sums
+import ./proofs/symmetry { is_below_moves, is_floor, is_move }
 import ./proofs/totals
 import ./puzzle { Cost, Puzzle, homeless, uses_buffers }
+import ./rivals { Rival, are_ruled_out, is_as_good, is_in_order }
 
+part proofs/floors
 part proofs/search
 
 pub data Division {
@@ -41,6 +44,11 @@ type Search { draft: Draft, kinds: List<Kind>, steps_left: Int, best: Found? = n
 // Divides the items that some pass reads. A step is pricing one item in one buffer.
 pub fn divide(puzzle: Puzzle, max_steps: Size) -> Division fails Problem {
   claim if succeeds { groups.keep_to_limits(result.groups, puzzle) }
+  claim if succeeds and result.is_optimal { groups.are_unbeaten(result.groups, puzzle) }
+  claim if fails :no_layout_fits {
+    every rival: Rival { not rival.is_legal(puzzle) }
+  }
+
   claim succeeds or fails :no_layout_fits or fails :out_of_steps(max_steps)
   claim never panics
   claim terminates
@@ -48,7 +56,11 @@ pub fn divide(puzzle: Puzzle, max_steps: Size) -> Division fails Problem {
   draft = Draft.new(copy puzzle)
 
   // The search would only find this out by trying every way to fill the buffers.
-  if draft.is_overfull() { fail :no_layout_fits }
+  if draft.is_overfull() {
+    proof every_rival_loses(draft.homes, none, puzzle)
+    fail :no_layout_fits
+  }
+
   var search = Search { draft, kinds: kinds.of(puzzle), steps_left: max_steps }
 
   // A plain depth-first search would spend its whole budget revising the last few items. So the
@@ -57,6 +69,7 @@ pub fn divide(puzzle: Puzzle, max_steps: Size) -> Division fails Problem {
   while not is_complete and search.steps_left >= 0 {
     invariant search.draft.puzzle == puzzle and 0 <= max_detours <= puzzle.items.size
     invariant if search.steps_left >= 0 { search.draft.history.size == 0 }
+    invariant if is_complete { is_unbeaten(search.record(), puzzle) }
     decreases (Int(not is_complete), search.steps_left + 1)
 
     is_complete = search.explore(max_detours)
@@ -64,10 +77,16 @@ pub fn divide(puzzle: Puzzle, max_steps: Size) -> Division fails Problem {
   }
 
   best = search.best else fail if is_complete { :no_layout_fits } else { :out_of_steps(max_steps) }
-  Division {
+  division = Division {
     groups: groups.of(best.homes, best.buffer_count, proof_only(puzzle)),
     is_optimal: is_complete,
   }
+
+  prove if is_complete { groups.are_unbeaten(division.groups, puzzle) } by {
+    groups_keep_the_record(division.groups, best, puzzle)
+  }
+
+  division
 }
 
 // Runs one round of the search, and returns whether it left nothing untried.
@@ -76,6 +95,7 @@ fn Search.explore(edit self, max_detours: Int) -> Bool {
   claim @draft.puzzle == old @draft.puzzle
   claim if @steps_left >= 0 { @draft.history.size == 0 }
   claim result or @steps_left < old @steps_left
+  claim if result { is_unbeaten(@record(), @draft.puzzle) }
   claim never panics
   claim terminates
 
@@ -86,6 +106,11 @@ fn Search.explore(edit self, max_detours: Int) -> Bool {
     invariant @draft.puzzle == puzzle
     invariant is_path(path, puzzle, @draft.homes, @draft.history)
     invariant every each in path { each.is_for(@kinds, puzzle) }
+    invariant if is_complete { are_settled(path, @record(), puzzle) }
+    invariant if is_complete and not (path.last() is some(last) and last.tried == 0) {
+      are_ruled_out(@draft.homes, @record(), puzzle)
+    }
+
     invariant detours == path.count(each => each.tried > 1)
     invariant (is_complete and path.size == 0) or @steps_left < old @steps_left
     decreases (@steps_left + 1, path.size, moves_left(path))
@@ -95,18 +120,35 @@ fn Search.explore(edit self, max_detours: Int) -> Bool {
     if choice.tried > 0 { @undo(choice.kind, choice.start) }
     if choice.tried > 1 { detours -= 1 }
     prove @draft.homes == choice.start and leads_to(path, puzzle, @draft.homes, @draft.history)
+    prove if is_complete { choice.has_ruled_out(choice.tried, @record(), puzzle) }
 
     has_move = choice.tried < choice.moves.size and @improves(choice.moves[choice.tried].bound)
     is_cut_off = has_move and choice.tried > 0 and detours == max_detours
     if is_cut_off { is_complete = false }
-    if is_cut_off or not has_move { continue }
+    if is_cut_off or not has_move {
+      prove if is_complete { are_ruled_out(@draft.homes, @record(), puzzle) } by {
+        choice_is_used_up(choice, @draft.buffer_count, @record(), puzzle)
+      }
+
+      continue
+    }
 
     @place(choice.kind, choice.moves[choice.tried].buffer, choice.member)
     choice.tried += 1
     if choice.tried > 1 { detours += 1 }
     path.push(choice)
     prove leads_to(path, puzzle, @draft.homes, @draft.history)
-    if @advance() is some(next) { path.push(next) }
+    spec earlier = @record()
+    next = @advance()
+    prove if is_complete { are_settled(path, @record(), puzzle) } by {
+      settled_for_good(path, @record(), earlier, puzzle)
+    }
+
+    if take next is some(level) { path.push(level) }
+  }
+
+  prove if is_complete { is_unbeaten(@record(), puzzle) } by {
+    every_rival_loses(@draft.homes, @record(), puzzle)
   }
 
   is_complete
@@ -120,11 +162,17 @@ fn Search.advance(edit self) -> Choice? {
     choice.is_new(@draft) and choice.is_for(@kinds, @draft.puzzle) and @steps_left < old @steps_left
   }
 
+  claim result is not none or are_ruled_out(@draft.homes, @record(), @draft.puzzle)
+  claim is_as_good(@record(), (old self).record())
   claim never panics
   claim terminates
 
   cost = @draft.least_cost()
-  if not @improves(cost) { return none }
+  if not @improves(cost) {
+    proof rivals.better_record_rules_out(@draft.homes, @record(), cost, @draft.puzzle)
+    return none
+  }
+
   if @kinds.all(kind => kind.unplaced_count() == 0) {
     proof kinds.all_are_placed(@kinds, @draft.puzzle, @draft.homes)
     @best = Found { cost, homes: @draft.homes, buffer_count: @draft.buffer_count }
@@ -134,6 +182,10 @@ fn Search.advance(edit self) -> Choice? {
   var steps_left = @steps_left
   choice = next_choice(@draft, @kinds, cost, edit steps_left)
   @steps_left = steps_left
+  prove if choice is none { are_ruled_out(@draft.homes, @record(), @draft.puzzle) } by {
+    rivals.better_record_rules_out(@draft.homes, @record(), none, @draft.puzzle)
+  }
+
   choice
 }
 
@@ -150,6 +202,7 @@ fn next_choice(draft: Draft, all: [Kind], least: Cost, edit steps_left: Int) -> 
   proved require least.bindings == draft.puzzle.total_bindings(draft.homes)
   claim -1 <= steps_left < old steps_left
   claim if result is some(choice) { choice.is_new(draft) and choice.is_for(all, draft.puzzle) }
+  claim result is not none or are_ruled_out(draft.homes, none, draft.puzzle)
   claim never panics
   claim terminates
 
@@ -178,8 +231,20 @@ fn next_choice(draft: Draft, all: [Kind], least: Cost, edit steps_left: Int) -> 
 
     tries = draft.buffer_count + 1 - kind.first_allowed_buffer(draft.homes)
     steps_left = max(steps_left - tries, -1)
-    outlook = try outlook_for(draft, kind, index)
-    proof floors_gain_a_kind(floors, all, index, outlook.own_bytes, puzzle, homes)
+    outlook = outlook_for(draft, kind, index) else {
+      proof symmetry.moves_cover_everything(
+        kind.next_member(),
+        draft.buffer_count,
+        none,
+        puzzle,
+        homes,
+      )
+      return none
+    }
+
+    proof floors_gain_a_kind(
+      floors, all, index, outlook.own_bytes, draft.buffer_count, puzzle, homes,
+    )
     spec floors = with_floor(floors, kind, outlook.own_bytes)
     bytes += count * outlook.own_bytes
     if not (hardest is some(other) and other.waste >= outlook.waste) { hardest = outlook }
@@ -203,24 +268,29 @@ fn moves_for(draft: Draft, kind: Kind, others: Cost, floors: ProofOnly<List<Int>
   spec puzzle = draft.puzzle
   spec homes = draft.homes
   proved require kind.tracks(puzzle, homes) and kind.unplaced_count() > 0
-  proved require stay_under(floors, puzzle, homes)
+  proved require stay_under(floors, puzzle, homes) and are_sound(floors, puzzle, homes)
   proved require others.bytes
     == puzzle.unpadded_bytes(homes) + floors.sum() - floors[kind.next_member()]
   proved require others.bindings == puzzle.total_bindings(homes)
   claim every move in result { move.is_allowed(puzzle, homes, kind.next_member()) }
+  claim cover_moves(result, homes.size, kind.next_member(), puzzle, homes) and are_in_order(result)
   claim never panics
   claim terminates
 
+  proof moves_are_in_range(kind, draft.buffer_count, puzzle, homes)
   var moves = List<Move>()
   for buffer in kind.first_allowed_buffer(draft.homes)..draft.buffer_count + 1 {
     invariant every move in moves { move.is_allowed(puzzle, homes, kind.next_member()) }
+    invariant cover_moves(moves, buffer, kind.next_member(), puzzle, homes)
 
     price = draft.price(kind.next_member(), buffer) else continue
     proof bound_fits(floors, puzzle, homes, kind.next_member(), buffer)
 
     // The other items' dragged bytes are left out, since two of them may drag in the same ones.
     bytes = others.bytes + price.own_bytes + price.dragged_bytes
-    moves.push(Move { buffer, bound: Cost { bytes, bindings: others.bindings + price.bindings } })
+    bound = Cost { bytes, bindings: others.bindings + price.bindings }
+    proof bound_holds(bound, floors, kind.next_member(), buffer, puzzle, homes)
+    moves.push(Move { buffer, bound })
   }
 
   moves.sort_by(move => move.bound)
@@ -241,15 +311,19 @@ fn outlook_for(draft: Draft, kind: Kind, index: Size) -> Outlook? {
     least.kind == index and is_share(least.own_bytes, puzzle, kind.next_member())
   }
 
+  claim is_least(result, draft.homes.size, kind.next_member(), puzzle, draft.homes)
   claim never panics
   claim terminates
 
   needed = draft.needed_bytes(kind.next_member())
+  proof moves_are_in_range(kind, draft.buffer_count, puzzle, draft.homes)
   var least: Outlook? = none
   for buffer in kind.first_allowed_buffer(draft.homes)..draft.buffer_count + 1 {
     invariant if least is some(outlook) {
       outlook.kind == index and is_share(outlook.own_bytes, puzzle, kind.next_member())
     }
+
+    invariant is_least(least, buffer, kind.next_member(), puzzle, draft.homes)
 
     price = draft.price(kind.next_member(), buffer) else continue
     proof price_is_a_share(puzzle, draft.homes, kind.next_member(), buffer)

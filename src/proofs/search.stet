@@ -1,9 +1,13 @@
-// Why the search only makes moves that the limits allow, and why its sums fit in an Int.
+// Why the search only makes moves that the limits allow, and misses no better division.
 
 part of search
 
 spec fn Found.solves(self, puzzle: Puzzle) -> Bool {
-  puzzle.allows(@homes) and puzzle.is_finished(@homes) and uses_buffers(@homes, @buffer_count)
+  puzzle.allows(@homes)
+    and puzzle.is_finished(@homes)
+    and uses_buffers(@homes, @buffer_count)
+    and @cost.bytes == puzzle.least_bytes(@homes)
+    and @cost.bindings == puzzle.total_bindings(@homes)
 }
 
 // Whether only the draft's homes, and the counts that follow them, differ.
@@ -19,12 +23,15 @@ spec fn Move.is_allowed(self, puzzle: Puzzle, homes: [Int], member: Int) -> Bool
   0 <= member < homes.size
     and (@buffer == 0 or any home in homes { home == @buffer - 1 })
     and puzzle.allows(homes.with_item_at(member, @buffer))
+    and are_ruled_out(homes.with_item_at(member, @buffer), @bound, puzzle)
 }
 
 spec fn Choice.is_sound(self, puzzle: Puzzle) -> Bool {
   is_next(@member, puzzle, @start)
     and @tried <= @moves.size
-    and every move in @moves { move.is_allowed(puzzle, @start, @member) }
+    and (every move in @moves { move.is_allowed(puzzle, @start, @member) })
+    and cover_moves(@moves, @start.size, @member, puzzle, @start)
+    and are_in_order(@moves)
 }
 
 spec fn Choice.is_new(self, draft: Draft) -> Bool {
@@ -61,152 +68,123 @@ spec fn moves_left(path: [Choice]) -> Int {
   if path.last() is some(last) { max(last.moves.size - last.tried, 0) } else { 0 }
 }
 
-// An unplaced item's floor is the least that it can add to the bytes, which is never more than if
-// every pass fetched it.
-
-spec fn is_share(bytes: Int, puzzle: Puzzle, member: Int) -> Bool {
-  0 <= bytes <= puzzle.size_of(member) * puzzle.weights.sum()
+spec fn Search.record(self) -> Cost? {
+  if @best is some(found) { found.cost } else { none }
 }
 
-spec fn stay_under(floors: [Int], puzzle: Puzzle, homes: [Int]) -> Bool {
-  floors.size == homes.size and every member, floor in floors {
-    floor == 0 or (homes[member] == homeless and is_share(floor, puzzle, member))
+spec fn is_unbeaten(record: Cost?, puzzle: Puzzle) -> Bool {
+  every rival: Rival {
+    if rival.is_legal(puzzle) { not rival.beats(record, puzzle) }
   }
 }
 
-// Whether these are floors for the items of some kinds, and zeros for the rest.
-spec fn are_floors(floors: [Int], done: [Kind], puzzle: Puzzle, homes: [Int]) -> Bool {
-  homes.size == puzzle.items.size
-    and stay_under(floors, puzzle, homes)
-    and every member, floor in floors {
-      floor == 0 or any kind in done { kind.item == puzzle.items[member] }
-    }
-}
-
-spec fn is_waiting(member: Int, kind: Kind) -> Bool {
-  any at, each in kind.members { at >= kind.placed_count and each == member }
-}
-
-spec fn with_floor(floors: [Int], kind: Kind, floor: Int) -> [Int] {
-  opaque
-
-  claim result.size == floors.size
-  claim every member, each in result {
-    each == if is_waiting(member, kind) { floor } else { floors[member] }
-  }
-
-  range_list(0, floors.size)
-    .map(member => if is_waiting(member, kind) { floor } else { floors.get(member) else 0 })
-}
-
-proof fn floors_skip_a_kind(floors: [Int], all: [Kind], index: Int, puzzle: Puzzle, homes: [Int]) {
-  require kinds.track(all, puzzle, homes),
-    0 <= index < all.size,
-    are_floors(floors, all[..index], puzzle, homes)
-  require all[index].placed_count == all[index].members.size
-  claim are_floors(floors, all[..index + 1], puzzle, homes)
-}
-
-proof fn floors_gain_a_kind(
-  floors: [Int],
-  all: [Kind],
-  index: Int,
-  floor: Int,
-  puzzle: Puzzle,
-  homes: [Int],
-) {
-  require kinds.track(all, puzzle, homes),
-    0 <= index < all.size,
-    are_floors(floors, all[..index], puzzle, homes)
-  require totals.is_division(puzzle, homes)
-
-  spec kind = all[index]
-
-  require kind.placed_count < kind.members.size,
-    is_share(floor, puzzle, kind.members[kind.placed_count])
-
-  spec raised = with_floor(floors, kind, floor)
-  spec added = (kind.members.size - kind.placed_count) * floor
-  claim are_floors(raised, all[..index + 1], puzzle, homes)
-  claim raised.sum() == floors.sum() + added
-  claim 0 <= added <= puzzle.unpadded_bytes(homes) + raised.sum() <= Int.max_value()
-  claim raised[kind.members[kind.placed_count]] == floor
-  claim every member, item in puzzle.items { item == kind.item or raised[member] == floors[member] }
-
-  prove kind.tracks(puzzle, homes)
-  prove every member, each in floors {
-    if is_waiting(member, kind) {
-      each == 0 and homes[member] == homeless and puzzle.items[member] == kind.item
+// Whether these include all of an item's moves to the buffers before `end`.
+spec fn cover_moves(moves: [Move], end: Int, member: Int, puzzle: Puzzle, homes: [Int]) -> Bool {
+  every buffer in 0..end {
+    if is_move(buffer, member, puzzle, homes) {
+      any move in moves { move.buffer == buffer }
     }
   }
-
-  prove stay_under(raised, puzzle, homes)
-  floor_adds_up(floors, raised, kind, floor, puzzle)
-  floors_fit(floors, puzzle, homes)
-  floors_fit(raised, puzzle, homes)
 }
 
-proof fn floor_adds_up(floors: [Int], raised: [Int], kind: Kind, floor: Int, puzzle: Puzzle) {
-  require kind.lists(puzzle.items),
-    kind.placed_count <= kind.members.size,
-    floors.size == puzzle.items.size
-  require raised == with_floor(floors, kind, floor),
-    every member, each in floors { each == 0 or not is_waiting(member, kind) }
-  claim raised.sum() == floors.sum() + (kind.members.size - kind.placed_count) * floor
+spec fn are_in_order(moves: [Move]) -> Bool {
+  every at, move in moves {
+    every earlier in 0..at { moves[earlier].bound <= move.bound }
+  }
+}
 
-  waiting = kind.members[kind.placed_count..]
-  prove every member in 0..floors.size {
-    is_waiting(member, kind) == any each in waiting { each == member }
+// Whether nothing that follows from a choice's first `count` moves beats the record.
+spec fn Choice.has_ruled_out(self, count: Int, record: Cost?, puzzle: Puzzle) -> Bool {
+  @member < @start.size and every at, move in @moves {
+    if at < count {
+      are_ruled_out(@start.with_item_at(@member, move.buffer), record, puzzle)
+    }
+  }
+}
+
+// Whether each choice has ruled out all the moves before the one that it's trying.
+spec fn are_settled(path: [Choice], record: Cost?, puzzle: Puzzle) -> Bool {
+  every choice in path { choice.has_ruled_out(choice.tried - 1, record, puzzle) }
+}
+
+proof fn settled_for_good(path: [Choice], record: Cost?, earlier: Cost?, puzzle: Puzzle) {
+  require are_settled(path, earlier, puzzle), is_as_good(record, earlier)
+  claim are_settled(path, record, puzzle)
+
+  prove every choice in path {
+    every at, move in choice.moves {
+      if at < choice.tried - 1 {
+        are_ruled_out(choice.start.with_item_at(choice.member, move.buffer), record, puzzle)
+      }
+    }
+  } by {
+    rivals.better_record_rules_out(
+      choice.start.with_item_at(choice.member, move.buffer),
+      record,
+      earlier,
+      puzzle,
+    )
+  }
+}
+
+// The moves are sorted, so once one can't beat the record, none of the rest can.
+proof fn choice_is_used_up(choice: Choice, count: Int, record: Cost?, puzzle: Puzzle) {
+  require choice.is_sound(puzzle), uses_buffers(choice.start, count), count >= 0
+  require choice.has_ruled_out(choice.tried, record, puzzle)
+  require choice.tried == choice.moves.size or is_as_good(record, choice.moves[choice.tried].bound)
+  claim are_ruled_out(choice.start, record, puzzle)
+
+  prove every at, move in choice.moves {
+    if at >= choice.tried {
+      are_ruled_out(choice.start.with_item_at(choice.member, move.buffer), record, puzzle)
+    }
+  } by {
+    rivals.better_record_rules_out(
+      choice.start.with_item_at(choice.member, move.buffer),
+      record,
+      move.bound,
+      puzzle,
+    )
   }
 
-  sums.over_subset(
-    waiting,
-    floors.size,
-    _ => floor,
-    member => (raised.get(member) else 0) - (floors.get(member) else 0),
-  )
-  sum_bounds(waiting, _ => floor, floor, floor)
-  sums.by_index(floors, each => each, member => floors.get(member) else 0)
-  sums.by_index(raised, each => each, member => raised.get(member) else 0)
+  symmetry.moves_cover_everything(choice.member, count, record, puzzle, choice.start)
 }
 
-proof fn floors_fit(floors: [Int], puzzle: Puzzle, homes: [Int]) {
-  require totals.is_division(puzzle, homes), stay_under(floors, puzzle, homes)
-  claim floors.sum() >= 0 and puzzle.unpadded_bytes(homes) >= 0
-  claim puzzle.unpadded_bytes(homes) + floors.sum() <= Int.max_value()
+proof fn every_rival_loses(homes: [Int], record: Cost?, puzzle: Puzzle) {
+  require homes.size == puzzle.items.size, every home in homes { home == homeless }
+  require are_ruled_out(homes, record, puzzle)
+  claim is_unbeaten(record, puzzle)
 
-  totals.totals_fit(puzzle)
-  totals.bytes_are_shares(puzzle, homes)
-  sums.by_index(floors, each => each, member => floors.get(member) else 0)
-  prove every member in 0..homes.size {
-    is_share(totals.share(puzzle, homes, member), puzzle, member)
+  prove every rival: Rival {
+    if rival.is_legal(puzzle) { rival.follows(homes, puzzle) }
+  }
+}
+
+proof fn moves_are_in_range(kind: Kind, count: Int, puzzle: Puzzle, homes: [Int]) {
+  require kind.tracks(puzzle, homes),
+    kind.placed_count < kind.members.size,
+    uses_buffers(homes, count),
+    count >= 0
+
+  spec first = if kind.placed_count == 0 { 0 } else { homes[kind.members[kind.placed_count - 1]] }
+  claim every buffer in 0..homes.size + 1 {
+    if is_move(buffer, kind.members[kind.placed_count], puzzle, homes) { first <= buffer <= count }
+  }
+}
+
+proof fn groups_keep_the_record(all: [List<Size>], best: Found, puzzle: Puzzle) {
+  require best.solves(puzzle),
+    is_unbeaten(best.cost, puzzle),
+    groups.cost_as_much(all, puzzle, best.homes)
+  claim groups.are_unbeaten(all, puzzle)
+
+  prove every pass in 0..puzzle.weights.size {
+    puzzle.weight_of(pass) * groups.fetched(all, puzzle, pass)
+      <= puzzle.weight_of(pass) * puzzle.least_fetched(best.homes, pass)
+  } by {
+    totals.fetches_fit(puzzle, best.homes, pass)
   }
 
-  totals.shares_fit(
-    puzzle,
-    member => totals.share(puzzle, homes, member) + (floors.get(member) else 0),
-  )
-}
-
-proof fn price_is_a_share(puzzle: Puzzle, homes: [Int], member: Int, buffer: Int) {
-  require 0 <= member < homes.size, puzzle.allows(homes.with_item_at(member, buffer))
-
-  spec after = homes.with_item_at(member, buffer)
-  claim is_share(puzzle.size_of(member) * puzzle.weight(after, buffer), puzzle, member)
-  claim puzzle.unpadded_bytes(homes) >= 0 and puzzle.unpadded_bytes(after) <= Int.max_value()
-
-  totals.unpadded_bytes_fit(puzzle, after)
-}
-
-proof fn bound_fits(floors: [Int], puzzle: Puzzle, homes: [Int], member: Int, buffer: Int) {
-  require 0 <= member < homes.size, puzzle.allows(homes.with_item_at(member, buffer))
-  require stay_under(floors, puzzle, homes)
-
-  spec after = homes.with_item_at(member, buffer)
-  claim puzzle.unpadded_bytes(after) + floors.sum() - floors[member] <= Int.max_value()
-  claim puzzle.unpadded_bytes(homes) >= 0 and floors.sum() >= floors[member]
-  claim 0 <= puzzle.total_bindings(after) <= Int.max_value()
-
-  floors_fit(floors.with_item_at(member, 0), puzzle, after)
-  totals.bindings_fit(puzzle, after)
+  prove groups.bytes(all, puzzle) <= best.cost.bytes
+  prove groups.total_bindings(all, puzzle) == best.cost.bindings
 }

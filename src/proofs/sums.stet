@@ -113,3 +113,11 @@ pub proof fn of_multiples(count: Int, step: Int, f: fn(Int) -> Int) {
 
   if count > 0 { of_multiples(count - 1, step, f) }
 }
+
+pub proof fn both_fit(count: Int, f: fn(Int) -> Int, g: fn(Int) -> Int, limit: fn(Int) -> Int) {
+  require every index in 0..count { f(index) + g(index) <= limit(index) }
+  claim range_list(0, count).sum(f) + range_list(0, count).sum(g) <= range_list(0, count).sum(limit)
+  decreases max(count, 0)
+
+  if count > 0 { both_fit(count - 1, f, g, limit) }
+}
