@@ -2,12 +2,14 @@
 
 pub module
 
+import ./src/alternatives
 import ./src/assemble
 import ./src/inputs
 import ./src/layout
 import ./src/numbering
 import ./src/outputs
 import ./src/problem
+import ./src/proofs/verdicts
 import ./src/puzzle { Item, Puzzle }
 import ./src/rules
 import ./src/search
@@ -40,6 +42,11 @@ pub fn plan(mesh: Mesh, passes: [Pass], limits: Limits, max_steps: Size = defaul
     }
   }
 
+  claim if succeeds and result.is_optimal {
+    alternatives.none_is_better(result, mesh, passes, limits)
+  }
+
+  claim if fails :no_layout_fits { alternatives.none_fits(mesh, passes, limits) }
   claim never panics
   claim terminates
 
@@ -53,9 +60,21 @@ pub fn plan(mesh: Mesh, passes: [Pass], limits: Limits, max_steps: Size = defaul
     List.filled_by(passes.size, at => u64(passes[at].draws) * u64(merged.lists[at].vertex_count))
   items = items_of(mesh.attributes, reads, limits)
   puzzle = Puzzle.new(items, weights, limits) else fail :too_many_bytes
-  prove assemble.is_puzzle_for(puzzle, mesh, reads, limits)
-  division = search.divide(puzzle, max_steps)
-  assemble.build_plan(mesh, passes, reads, limits, merged, division, proof_only(puzzle))
+  prove verdicts.is_puzzle_for(puzzle, mesh, passes, limits)
+  division = search.divide(puzzle, max_steps) catch reason {
+    prove if reason is :no_layout_fits { alternatives.none_fits(mesh, passes, limits) } by {
+      verdicts.no_alternative_fits(puzzle, mesh, passes, limits)
+    }
+
+    fail reason
+  }
+
+  planned = assemble.build_plan(mesh, passes, reads, limits, merged, division, proof_only(puzzle))
+  prove if planned.is_optimal { alternatives.none_is_better(planned, mesh, passes, limits) } by {
+    verdicts.no_alternative_is_better(planned, division.groups, puzzle, mesh, passes, limits)
+  }
+
+  planned
 }
 
 // Describes each attribute to the search.

@@ -9,6 +9,7 @@ import ./outputs { Binding, Buffer, PassPlan, Plan }
 import ./pack
 import ./problem { Problem }
 import ./proofs/sums
+import ./proofs/verdicts { is_puzzle_for }
 import ./puzzle { Puzzle }
 import ./rules
 import ./search { Division }
@@ -25,8 +26,17 @@ pub fn build_plan(
   proved require mesh.is_well_formed() and limits.is_well_formed()
   proved require reads.size == passes.size and merged.stands_for(mesh, reads)
   proved require every at, pass in passes { inputs.lists_reads(reads[at], pass, mesh.attributes) }
-  proved require is_puzzle_for(puzzle, mesh, reads, limits)
+  proved require is_puzzle_for(puzzle, mesh, passes, limits)
     and groups.keep_to_limits(division.groups, puzzle)
+  proved require every at, list in merged.lists {
+    puzzle.weight_of(at) == Int(passes[at].draws) * list.vertex_count
+  }
+
+  claim if succeeds {
+    verdicts.costs_no_more(result, division.groups, puzzle, passes)
+      and result.is_optimal == division.is_optimal
+  }
+
   claim succeeds or (fails :too_many_bytes and mesh.vertex_count > 1 << 31)
   claim if succeeds { rules.fits_device(result, mesh, limits) }
   claim if succeeds { rules.stores_its_sources(result, mesh, passes) }
@@ -49,7 +59,7 @@ pub fn build_plan(
         and is_packed(buffer, sources, mesh)
     }
 
-    proof stride_holds_group(group, puzzle, mesh, reads, limits)
+    proof stride_holds_group(group, puzzle, mesh, passes, limits)
     buffers.push(
       build_buffer(group, mesh, sources, limits, proof_only(groups.stride(group, puzzle)))
     )
@@ -57,6 +67,13 @@ pub fn build_plan(
 
   var plans = List<PassPlan>()
   for at, list in take lists {
+    invariant plans.size == at and every done, planned in plans {
+      puzzle.weight_of(done) == Int(passes[done].draws) * planned.vertex_count
+        and planned.bindings.size == groups.bindings(division.groups, puzzle, done)
+        and planned.bindings.sum(binding => binding.stride)
+          <= groups.fetched(division.groups, puzzle, done)
+    }
+
     proof buffers_match_groups(buffers, division.groups, reads[at], puzzle, at)
     planned = PassPlan {
       name: passes[at].name,
@@ -137,18 +154,6 @@ fn bind(reads: [Size], buffers: [Buffer]) -> List<Binding> {
   bindings
 }
 
-// Whether the puzzle has an item for each attribute, and a weight for each pass.
-pub spec fn is_puzzle_for(puzzle: Puzzle, mesh: Mesh, reads: [List<Size>], limits: Limits) -> Bool {
-  puzzle.limits == limits
-    and puzzle.items.size == mesh.attributes.size
-    and puzzle.weights.size == reads.size
-    and every index, attribute in mesh.attributes {
-      puzzle.size_of(index) == layout.size_on(attribute, limits)
-        and puzzle.alignment_of(index) == layout.alignment_on(attribute, limits)
-        and every pass, set in reads { puzzle.reads(pass, index) == set.has(index) }
-    }
-}
-
 spec fn has_field(fields: [Field], index: Int) -> Bool {
   any field in fields { field.attribute == index }
 }
@@ -173,10 +178,10 @@ proof fn stride_holds_group(
   group: [Size],
   puzzle: Puzzle,
   mesh: Mesh,
-  reads: [List<Size>],
+  passes: [Pass],
   limits: Limits,
 ) {
-  require is_puzzle_for(puzzle, mesh, reads, limits),
+  require is_puzzle_for(puzzle, mesh, passes, limits),
     every member in group { puzzle.is_read(member) }
   claim layout.can_hold(groups.stride(group, puzzle), group, mesh.attributes, limits)
 

@@ -121,3 +121,35 @@ pub proof fn both_fit(count: Int, f: fn(Int) -> Int, g: fn(Int) -> Int, limit: f
 
   if count > 0 { both_fit(count - 1, f, g, limit) }
 }
+
+// Spans that don't overlap add up to no more than the point that they've all ended by.
+pub proof fn spans_fit(count: Int, end: Int, start: fn(Int) -> Int, length: fn(Int) -> Int) {
+  require end >= 0, every a in 0..count { length(a) == 0 or (length(a) > 0 and start(a) >= 0) }
+  require every a in 0..count {
+    every b in 0..count {
+      a == b
+        or length(a) == 0
+        or length(b) == 0
+        or start(a) + length(a) <= start(b)
+        or start(b) + length(b) <= start(a)
+    }
+  }
+
+  claim range_list(0, count).sum(a => if start(a) + length(a) <= end { length(a) } else { 0 })
+    <= end
+  decreases end
+
+  all = range_list(0, count)
+  if all.first_where(a => length(a) > 0 and start(a) + length(a) == end) is some(last) {
+    earlier = start(last)
+    spans_fit(count, earlier, start, length)
+    sum_differs_at(
+      all,
+      last,
+      a => if start(a) + length(a) <= end { length(a) } else { 0 },
+      a => if start(a) + length(a) <= earlier { length(a) } else { 0 },
+    )
+  } else if end > 0 {
+    spans_fit(count, end - 1, start, length)
+  }
+}
