@@ -9,8 +9,10 @@ import ./src/layout
 import ./src/numbering
 import ./src/outputs
 import ./src/problem
+import ./src/proofs/acceptance
 import ./src/proofs/verdicts
-import ./src/puzzle { Item, Puzzle }
+import ./src/puzzle { Item, Puzzle, costs_fit }
+import ./src/refusals
 import ./src/rules
 import ./src/search
 
@@ -46,7 +48,19 @@ pub fn plan(mesh: Mesh, passes: [Pass], limits: Limits, max_steps: Size = defaul
     alternatives.none_is_better(result, mesh, passes, limits)
   }
 
+  // Malformed input is refused for being so, and any other only for one of three reasons.
+  claim refusals.is_valid(mesh, passes, limits)
+    == (succeeds
+      or fails :no_layout_fits
+      or fails :too_many_bytes
+      or fails :out_of_steps(max_steps))
   claim if fails :no_layout_fits { alternatives.none_fits(mesh, passes, limits) }
+  claim if fails :too_many_bytes { refusals.is_huge(mesh, passes, limits) }
+  spec count = mesh.attributes.size
+  claim if refusals.is_valid(mesh, passes, limits) and not refusals.is_huge(mesh, passes, limits) {
+    if refusals.has_room(mesh, passes, limits) and max_steps >= count * count * count { succeeds }
+  }
+
   claim never panics
   claim terminates
 
@@ -59,8 +73,21 @@ pub fn plan(mesh: Mesh, passes: [Pass], limits: Limits, max_steps: Size = defaul
   weights =
     List.filled_by(passes.size, at => u64(passes[at].draws) * u64(merged.lists[at].vertex_count))
   items = items_of(mesh.attributes, reads, limits)
+  prove if not refusals.is_huge(mesh, passes, limits) {
+    costs_fit(items, weights.sum(), weights.size, limits)
+  } by {
+    acceptance.costs_fit_unless_huge(items, weights, mesh, passes, limits)
+  }
+
   puzzle = Puzzle.new(items, weights, limits) else fail :too_many_bytes
   prove verdicts.is_puzzle_for(puzzle, mesh, passes, limits)
+  prove if refusals.has_room(mesh, passes, limits) {
+    search.has_room(puzzle) and not alternatives.none_fits(mesh, passes, limits)
+  } by {
+    acceptance.puzzle_has_room(puzzle, mesh, passes, limits)
+    acceptance.something_fits(mesh, passes, limits)
+  }
+
   division = search.divide(puzzle, max_steps) catch reason {
     prove if reason is :no_layout_fits { alternatives.none_fits(mesh, passes, limits) } by {
       verdicts.no_alternative_fits(puzzle, mesh, passes, limits)

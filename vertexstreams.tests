@@ -282,3 +282,16 @@ test "every plan keeps the bytes, merges just the equal vertices and fits the de
     expect buffer.bytes == plain_bytes(buffer, planned.sources, mesh)
   }
 }
+
+test "a plan whose costs an Int can't count is refused" {
+  // Each of the passes would fetch 2^31 bytes for each vertex, about 2^32 times over.
+  wide = Limits { ..roomy, max_stride: 1 << 31, stride_alignment: 1 << 31 }
+  passes = two_passes().map(pass => Pass { ..pass, draws: u32.max_value() })
+  expect plan(square(), passes, wide) fails :too_many_bytes
+}
+
+test "a device with a buffer for each attribute gets a plan in few steps" {
+  limits = Limits { ..roomy, max_bindings: 2, max_buffers: 3, max_stride: 2 }
+  expect plan(square(), two_passes(), limits, max_steps: 27).buffers.size == 2
+  expect plan(square(), two_passes(), limits, max_steps: 0) fails :out_of_steps(0)
+}

@@ -52,7 +52,7 @@ pub spec fn have_valid_formats(attributes: [Attribute]) -> Bool {
   }
 }
 
-spec fn have_distinct_names(attributes: [Attribute]) -> Bool {
+pub spec fn have_distinct_names(attributes: [Attribute]) -> Bool {
   every i, each in attributes {
     every j in 0..i { attributes[j].name != each.name }
   }
