@@ -52,7 +52,7 @@ pub spec fn are_leaders(leaders: [u32], mesh: Mesh, set: [Size]) -> Bool {
 pub spec fn match_their_leaders(leaders: [u32], mesh: Mesh, set: [Size]) -> Bool {
   leaders.size == mesh.vertex_count and lead_their_classes(leaders) and every index in set {
     index < mesh.attributes.size and every vertex, leader in leaders {
-      mesh.attributes[index].value(leader) == mesh.attributes[index].value(vertex)
+      value(mesh.attributes[index], leader) == value(mesh.attributes[index], vertex)
     }
   }
 }
@@ -72,8 +72,14 @@ spec fn keeps_equals_together(leaders: [u32], mesh: Mesh, set: [Size]) -> Bool {
 
 pub spec fn are_equal(a: Size, b: Size, mesh: Mesh, set: [Size]) -> Bool {
   every index in set {
-    mesh.attributes[index].value(a) == mesh.attributes[index].value(b)
+    value(mesh.attributes[index], a) == value(mesh.attributes[index], b)
   }
+}
+
+pub spec fn value(attribute: Attribute, vertex: Int) -> [u8] {
+  start = vertex * attribute.size
+  if vertex < 0 or start + attribute.size > attribute.bytes.size { return [] }
+  attribute.bytes.chunk(vertex, attribute.size)
 }
 
 // Turns the leaders for one set of attributes into those for a larger set.
