@@ -6,12 +6,12 @@ import ./src/alternatives
 import ./src/assemble
 import ./src/inputs
 import ./src/layout
-import ./src/numbering
+import ./src/numbering { Merged }
 import ./src/outputs
 import ./src/problem
 import ./src/proofs/acceptance
 import ./src/proofs/verdicts
-import ./src/puzzle { Item, Puzzle, costs_fit }
+import ./src/puzzle { Item, Puzzle }
 import ./src/refusals
 import ./src/rules
 import ./src/search
@@ -49,7 +49,7 @@ pub fn plan(mesh: Mesh, passes: [Pass], limits: Limits, max_steps: Size = defaul
   }
 
   // Malformed input is refused for being so, and any other only for one of three reasons.
-  claim refusals.is_valid(mesh, passes, limits)
+  claim inputs.are_valid(mesh, passes, limits)
     == (succeeds
       or fails :no_layout_fits
       or fails :too_many_bytes
@@ -57,37 +57,19 @@ pub fn plan(mesh: Mesh, passes: [Pass], limits: Limits, max_steps: Size = defaul
   claim if fails :no_layout_fits { alternatives.none_fits(mesh, passes, limits) }
   claim if fails :too_many_bytes { refusals.is_huge(mesh, passes, limits) }
   spec count = mesh.attributes.size
-  claim if refusals.is_valid(mesh, passes, limits) and not refusals.is_huge(mesh, passes, limits) {
+  claim if inputs.are_valid(mesh, passes, limits) and not refusals.is_huge(mesh, passes, limits) {
     if refusals.has_room(mesh, passes, limits) and max_steps >= count * count * count { succeeds }
   }
 
   claim never panics
   claim terminates
 
-  inputs.check_mesh(mesh)
-  inputs.check_limits(limits)
-  reads = passes.map(pass => inputs.resolve_reads(pass, mesh.attributes))
+  reads = inputs.check(mesh, passes, limits)
 
   // Merging comes first, since a pass with fewer vertices has less say in the layout.
   merged = numbering.merge_vertices(mesh, reads)
-  weights =
-    List.filled_by(passes.size, at => u64(passes[at].draws) * u64(merged.lists[at].vertex_count))
-  items = items_of(mesh.attributes, reads, limits)
-  prove if not refusals.is_huge(mesh, passes, limits) {
-    costs_fit(items, weights.sum(), weights.size, limits)
-  } by {
-    acceptance.costs_fit_unless_huge(items, weights, mesh, passes, limits)
-  }
-
-  puzzle = Puzzle.new(items, weights, limits) else fail :too_many_bytes
-  prove verdicts.is_puzzle_for(puzzle, mesh, passes, limits)
-  prove if refusals.has_room(mesh, passes, limits) {
-    search.has_room(puzzle) and not alternatives.none_fits(mesh, passes, limits)
-  } by {
-    acceptance.puzzle_has_room(puzzle, mesh, passes, limits)
-    acceptance.something_fits(mesh, passes, limits)
-  }
-
+  puzzle = puzzle_for(mesh, passes, reads, limits, merged) else fail :too_many_bytes
+  proof acceptance.room_is_enough(puzzle, mesh, passes, limits)
   division = search.divide(puzzle, max_steps) catch reason {
     prove if reason is :no_layout_fits { alternatives.none_fits(mesh, passes, limits) } by {
       verdicts.no_alternative_fits(puzzle, mesh, passes, limits)
@@ -102,6 +84,34 @@ pub fn plan(mesh: Mesh, passes: [Pass], limits: Limits, max_steps: Size = defaul
   }
 
   planned
+}
+
+// Describes the mesh to the search. Returns none if its costs would be too large to count.
+fn puzzle_for(
+  mesh: Mesh,
+  passes: [Pass],
+  reads: [List<Size>],
+  limits: Limits,
+  merged: Merged,
+) -> Puzzle? {
+  proved require mesh.is_well_formed() and limits.is_well_formed()
+  proved require reads.size == passes.size and merged.stands_for(mesh, reads)
+  proved require every at, pass in passes { inputs.lists_reads(reads[at], pass, mesh.attributes) }
+  claim result is not none or refusals.is_huge(mesh, passes, limits)
+  claim if result is some(puzzle) {
+    verdicts.is_puzzle_for(puzzle, mesh, passes, limits) and every at, list in merged.lists {
+      puzzle.weight_of(at) == Int(passes[at].draws) * list.vertex_count
+    }
+  }
+
+  claim never panics
+  claim terminates
+
+  items = items_of(mesh.attributes, reads, limits)
+  weights =
+    List.filled_by(passes.size, at => u64(passes[at].draws) * u64(merged.lists[at].vertex_count))
+  proof acceptance.costs_fit_unless_huge(items, weights, mesh, passes, limits)
+  Puzzle.new(items, weights, limits)
 }
 
 // Describes each attribute to the search.

@@ -150,6 +150,8 @@ pub inline fn Draft.price(self, member: Size, index: Size) -> Price? {
 
     if buffer.reads[pass] > 0 { continue }
     if @bindings[pass] >= @puzzle.limits.max_bindings { return none }
+    prove added_weight + @puzzle.weights[pass]
+      == totals.unbound_weight(@puzzle, @homes, index, item.readers[..at + 1])
     added_weight += @puzzle.weights[pass]
     bindings += 1
   }

@@ -52,7 +52,7 @@ pub spec fn have_valid_formats(attributes: [Attribute]) -> Bool {
   }
 }
 
-pub spec fn have_distinct_names(attributes: [Attribute]) -> Bool {
+spec fn have_distinct_names(attributes: [Attribute]) -> Bool {
   every i, each in attributes {
     every j in 0..i { attributes[j].name != each.name }
   }
@@ -62,7 +62,37 @@ pub spec fn Limits.is_well_formed(self) -> Bool {
   @stride_alignment.is_power_of_two() and @offset_alignment.is_power_of_two()
 }
 
-pub fn check_mesh(mesh: Mesh) fails Problem {
+pub spec fn are_valid(mesh: Mesh, passes: [Pass], limits: Limits) -> Bool {
+  mesh.is_well_formed()
+    and have_distinct_names(mesh.attributes)
+    and limits.is_well_formed()
+    and every pass in passes {
+      every name in pass.reads {
+        any attribute in mesh.attributes { attribute.name == name }
+      }
+    }
+}
+
+// Checks all of the input, and returns the indexes of the attributes that each pass reads.
+pub fn check(mesh: Mesh, passes: [Pass], limits: Limits) -> List<List<Size>> fails Problem {
+  claim succeeds == are_valid(mesh, passes, limits)
+  claim not (fails :no_layout_fits or fails :too_many_bytes or fails :out_of_steps(_))
+  claim if succeeds {
+    result.size == passes.size
+      and every at, pass in passes { lists_reads(result[at], pass, mesh.attributes) }
+  }
+
+  claim never panics
+  claim terminates
+
+  check_mesh(mesh)
+  check_limits(limits)
+  var reads = List<List<Size>>()
+  for pass in passes { reads.push(resolve_reads(pass, mesh.attributes)) }
+  reads
+}
+
+fn check_mesh(mesh: Mesh) fails Problem {
   claim succeeds == (mesh.is_well_formed() and have_distinct_names(mesh.attributes))
   claim never panics
 
@@ -86,7 +116,7 @@ pub fn check_mesh(mesh: Mesh) fails Problem {
   }
 }
 
-pub fn check_limits(limits: Limits) fails Problem {
+fn check_limits(limits: Limits) fails Problem {
   claim succeeds == limits.is_well_formed()
   claim never panics
 
@@ -95,7 +125,7 @@ pub fn check_limits(limits: Limits) fails Problem {
 }
 
 // Returns the indexes of the attributes that a pass reads, in ascending order and without repeats.
-pub fn resolve_reads(pass: Pass, attributes: [Attribute]) -> List<Size> fails Problem {
+fn resolve_reads(pass: Pass, attributes: [Attribute]) -> List<Size> fails Problem {
   claim succeeds == every name in pass.reads {
     any each in attributes { each.name == name }
   }

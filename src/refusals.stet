@@ -1,17 +1,6 @@
-// When `plan` may refuse its input, in the terms of its callers.
+// When `plan` may refuse valid input, in the terms of its callers.
 
 import ./inputs { Attribute, Limits, Mesh, Pass }
-
-pub spec fn is_valid(mesh: Mesh, passes: [Pass], limits: Limits) -> Bool {
-  mesh.is_well_formed()
-    and inputs.have_distinct_names(mesh.attributes)
-    and limits.is_well_formed()
-    and every pass in passes {
-      every name in pass.reads {
-        any attribute in mesh.attributes { attribute.name == name }
-      }
-    }
-}
 
 // Whether a count of bytes might not fit in an Int.
 pub spec fn is_huge(mesh: Mesh, passes: [Pass], limits: Limits) -> Bool {

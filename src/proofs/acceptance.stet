@@ -16,7 +16,7 @@ pub proof fn costs_fit_unless_huge(
   passes: [Pass],
   limits: Limits,
 ) {
-  require mesh.is_well_formed(), limits.is_well_formed(), not refusals.is_huge(mesh, passes, limits)
+  require mesh.is_well_formed(), limits.is_well_formed()
   require items.size == mesh.attributes.size, weights.size == passes.size
   require every index, attribute in mesh.attributes {
     items[index].footprint.size == layout.size_on(attribute, limits)
@@ -24,7 +24,8 @@ pub proof fn costs_fit_unless_huge(
   }
 
   require every at, pass in passes { weights[at] <= Int(mesh.vertex_count) * pass.draws }
-  claim costs_fit(items, weights.sum(), weights.size, limits)
+  claim refusals.is_huge(mesh, passes, limits)
+    or costs_fit(items, weights.sum(), weights.size, limits)
 
   vertex_count = Int(mesh.vertex_count)
   sums.pairwise(weights, passes, weight => Int(weight), pass => vertex_count * pass.draws)
@@ -79,7 +80,7 @@ proof fn reads_by_index(pass: Pass, mesh: Mesh, reads: fn(Int) -> Bool) {
   sums.by_index(mesh.attributes, each => Int(pass.reads.has(each.name)), index => Int(reads(index)))
 }
 
-pub proof fn puzzle_has_room(puzzle: Puzzle, mesh: Mesh, passes: [Pass], limits: Limits) {
+proof fn puzzle_has_room(puzzle: Puzzle, mesh: Mesh, passes: [Pass], limits: Limits) {
   require is_puzzle_for(puzzle, mesh, passes, limits), refusals.has_room(mesh, passes, limits)
   claim search.has_room(puzzle)
 
@@ -114,7 +115,7 @@ spec fn one_buffer_each(mesh: Mesh, limits: Limits) -> Alternative {
 }
 
 // This also shows that the rules for an alternative aren't so strict that none could meet them.
-pub proof fn something_fits(mesh: Mesh, passes: [Pass], limits: Limits) {
+proof fn something_fits(mesh: Mesh, passes: [Pass], limits: Limits) {
   require mesh.is_well_formed(), limits.is_well_formed(), refusals.has_room(mesh, passes, limits)
   claim not alternatives.none_fits(mesh, passes, limits)
 
@@ -132,4 +133,14 @@ pub proof fn something_fits(mesh: Mesh, passes: [Pass], limits: Limits) {
   }
 
   prove other.fits(mesh, passes, limits)
+}
+
+pub proof fn room_is_enough(puzzle: Puzzle, mesh: Mesh, passes: [Pass], limits: Limits) {
+  require is_puzzle_for(puzzle, mesh, passes, limits)
+  claim if refusals.has_room(mesh, passes, limits) {
+    search.has_room(puzzle) and not alternatives.none_fits(mesh, passes, limits)
+  } by {
+    puzzle_has_room(puzzle, mesh, passes, limits)
+    something_fits(mesh, passes, limits)
+  }
 }

@@ -55,6 +55,16 @@ pub proof fn step_leaves_buffer(
 
   prove puzzle.alignment(before, other) == puzzle.alignment(after, other)
   prove every pass in 0..puzzle.weights.size {
+    puzzle.binds(before, other, pass) == puzzle.binds(after, other, pass)
+  }
+
+  prove puzzle.weight(before, other) == puzzle.weight(after, other) by {
+    unfold puzzle.weight(before, other)
+    unfold puzzle.weight(after, other)
+  }
+
+  prove puzzle.stride(before, other) == puzzle.stride(after, other)
+  prove every pass in 0..puzzle.weights.size {
     puzzle.read_count(before, other, pass) == puzzle.read_count(after, other, pass)
   } by {
     count_same(
