@@ -10,8 +10,9 @@
 2. Two vertices merge for a pass only when all the attributes that it reads are equal.
 3. Vertices that a pass can't tell apart always merge for it.
 4. No layout that I'm given breaks my device's limits.
-5. If I'm told that a layout is the best, no other fetches fewer bytes. If I'm told that none fits, none does.
+5. If I'm told that a layout is the best, no other fetches fewer bytes, or as few with fewer bindings. If I'm told that none fits, none does.
 6. A malformed mesh, pass or limit is refused with a reason, and doesn't crash my program.
+7. If my device would let each attribute have its own buffer, and I allow the steps that README.md asks for, I get a plan, unless it's too large to count.
 
 ## Other rules
 - Values are equal only if their bytes are, so 0.0 and -0.0 stay apart, and identical NaNs merge.
@@ -22,3 +23,4 @@
 - The layout depends on a mesh's vertex counts, so two meshes with the same attributes and passes may get different ones.
 - A pass may read nothing, name an attribute twice, or share another pass's name. One with 0 `draws` gets bindings within the limits, but its bytes don't count.
 - Alignments have to be powers of two, and an attribute's size a positive multiple of its alignment. Attributes need distinct names, and a mesh with vertices needs at least one.
+- A mesh is refused with `:too_many_bytes` if an Int couldn't count the bytes in one of its buffers, or the bytes or bindings of the worst layout.

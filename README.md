@@ -58,17 +58,31 @@ These times are from [test/large.stet](test/large.stet), on one core.
 | 32 attributes, read at random by 8 passes | 0.15 s | stopped |
 
 ## What's proved
-These hold for every plan that's returned. [src/rules.stet](src/rules.stet) states them exactly.
-- Following a pass's bindings from any triangle corner gives exactly that corner's original bytes, and a pass is given no field that it doesn't read.
-- Two corners share an index in a pass only if all the attributes that it reads are equal.
-- Every field lies within its stride, and every offset and stride has the alignment that the device and the attribute ask for.
+These are the claims on [`plan`](vertexstreams.stet), and they hold for every input. None of them holds because `plan` tests its own answer.
 
-## What's checked on every call
-It's proved that no plan that breaks these is returned, but only because `plan` tests its own answer and would panic.
-- The plan keeps to `max_stride`, `max_bindings` and `max_buffers`.
-- Every attribute that a pass reads is in its bindings, and every corner has a stored vertex.
+**Every plan that's returned** keeps these rules, which [src/rules.stet](src/rules.stet) states exactly.
+- Following a pass's bindings from any triangle corner gives exactly that corner's original bytes. A pass has a field for each attribute that it reads, and for no other.
+- Two corners share an index in a pass if, and only if, all the attributes that it reads are equal. Its `vertex_count` is the number of different indexes, and each index names a stored vertex, even if the pass reads nothing.
+- Each buffer is one whole stride for each of the `sources`, and its fields hold that source's bytes. The sources are vertices that the triangles use, in the order of their first use, and any two look different to some pass.
+- The plan keeps to `max_stride`, `max_bindings` and `max_buffers`. Every field lies within its stride, and every offset and stride has the alignment that the device and the attribute ask for.
+
+**The search's verdicts are true.** They're about every layout that stores each attribute once, at any offsets and strides that the device allows. [src/alternatives.stet](src/alternatives.stet) defines those.
+- If `is_optimal` is true, no such layout fetches fewer bytes, or as few with fewer bindings.
+- If `plan` fails with `:no_layout_fits`, there's no such layout.
+
+**`plan` never panics, always ends, and only refuses for a reason.** [src/refusals.stet](src/refusals.stet) has the exact conditions.
+- It refuses input as malformed if, and only if, it is.
+- It fails with `:too_many_bytes` only if the mesh has over 2^31 vertices, or if a rough count of the bytes that its passes could fetch reaches 2^63.
+- Apart from those two cases, it returns a plan whenever the device would let each attribute have a buffer to itself, and `max_steps` is at least the cube of the number of attributes. The default is enough for 215 attributes.
+
+### Where the proofs stop
+- They assume that memory doesn't run out. A device with a huge `stride_alignment` can make a small mesh need huge buffers.
+- They don't say how long `plan` takes.
+- "Fewer bytes" is by the count in [How the layout is chosen](#how-the-layout-is-chosen), which doesn't model a GPU's caches.
 
 ## What's only tested
-- `plan` returns a plan when it should, and doesn't panic.
-- A layout that's called optimal is the best, and `:no_layout_fits` means that none does. The search is compared with trying every division of up to seven attributes.
-- All the vertices that a pass can't tell apart are merged, and its `vertex_count` is right.
+- That the search finds a layout before its steps run out, on a device where attributes have to share buffers, and that it finishes, so that `is_optimal` is true. Both are tested on drawn cases of up to seven attributes.
+- How good a layout is when the steps run out. [test/quality.stet](test/quality.stet) plans 30 drawn cases of 32 attributes, 8 passes and 4 bindings, and compares each with a layout from simulated annealing. The planner's fetch 4.2% more bytes on average, and 9.2% more at worst. The test fails above 4.5% or 10%.
+- Which reason is given for malformed input.
+- That padding is zeros, that an attribute is stored only once and only if it's read, the order of a buffer's fields, and that a pass refers to the first of the stored vertices that look the same to it.
+- `PassPlan.fetched_bytes`.
