@@ -70,7 +70,7 @@ These are the claims on [`plan`](vertexstreams.stet), and they hold for every in
 - If `is_optimal` is true, no such layout fetches fewer bytes, or as few with fewer bindings.
 - If `plan` fails with `:no_layout_fits`, there's no such layout.
 
-**`plan` never panics, always ends, and only refuses for a reason.** [src/refusals.stet](src/refusals.stet) has the exact conditions.
+**`plan` never panics, always ends, and only refuses for a reason.** [src/inputs.stet](src/inputs.stet) and [src/refusals.stet](src/refusals.stet) have the exact conditions.
 - It refuses input as malformed if, and only if, it is.
 - It fails with `:too_many_bytes` only if the mesh has over 2^31 vertices, or if a rough count of the bytes that its passes could fetch reaches 2^63.
 - Apart from those two cases, it returns a plan whenever the device would let each attribute have a buffer to itself, and `max_steps` is at least the cube of the number of attributes. The default is enough for 215 attributes.
@@ -82,7 +82,7 @@ These are the claims on [`plan`](vertexstreams.stet), and they hold for every in
 
 ## What's only tested
 - That the search finds a layout before its steps run out, on a device where attributes have to share buffers, and that it finishes, so that `is_optimal` is true. Both are tested on drawn cases of up to seven attributes.
-- How good a layout is when the steps run out. [test/quality.stet](test/quality.stet) plans 30 drawn cases of 32 attributes, 8 passes and 4 bindings, and compares each with a layout from simulated annealing. The planner's fetch 4.2% more bytes on average, and 9.2% more at worst. The test fails above 4.5% or 10%.
+- How good a layout is when the steps run out. [test/quality.stet](test/quality.stet) plans 30 drawn cases of 32 attributes, 8 passes and 4 bindings, and compares each with a layout from simulated annealing. The planner's layouts fetch 4.2% more bytes on average, and 9.2% more at worst. The test fails above 4.5% or 10%.
 - Which reason is given for malformed input.
 - That padding is zeros, that an attribute is stored only once and only if it's read, the order of a buffer's fields, and that a pass refers to the first of the stored vertices that look the same to it.
 - `PassPlan.fetched_bytes`.

@@ -139,12 +139,6 @@ fn bind(reads: [Size], buffers: [Buffer]) -> List<Binding> {
   var bindings = List<Binding>()
   for index, buffer in buffers {
     invariant bindings.size == bound_count(reads, buffers[..index])
-    invariant bindings.sum(binding => binding.stride) == bound_strides(reads, buffers[..index])
-    invariant every read in reads {
-      if any done in 0..index { has_field(buffers[done].fields, read) } {
-        any binding in bindings { has_field(binding.fields, read) }
-      }
-    }
 
     fields = buffer.fields.filter(field => reads.has(field.attribute))
     if fields.is_empty() { continue }
@@ -188,12 +182,9 @@ proof fn stride_holds_group(
   stride = groups.stride(group, puzzle)
   strictest = groups.alignment(group, puzzle)
   size = group.sum(member => puzzle.size_of(member))
-  prove size == layout.total_size(group, mesh.attributes, limits)
   layout.rounding_gives_next_multiple(size, strictest)
   layout.weaker_alignment_holds(stride, strictest, limits.stride_alignment)
-  prove every member in group { stride % puzzle.alignment_of(member) == 0 } by {
-    layout.weaker_alignment_holds(stride, strictest, puzzle.alignment_of(member))
-  }
+  prove every member in group { stride % puzzle.alignment_of(member) == 0 }
 }
 
 proof fn buffers_match_groups(
@@ -220,24 +211,6 @@ proof fn buffers_match_groups(
     is_bound(buffer, reads) == groups.is_bound(all[index], puzzle, pass)
   }
 
-  sums.pairwise(
-    buffers,
-    all,
-    buffer => Int(is_bound(buffer, reads)),
-    group => Int(groups.is_bound(group, puzzle, pass)),
-  )
-  sums.pairwise(
-    all,
-    buffers,
-    group => Int(groups.is_bound(group, puzzle, pass)),
-    buffer => Int(is_bound(buffer, reads)),
-  )
-  sums.pairwise(
-    buffers,
-    all,
-    buffer => if is_bound(buffer, reads) { Int(buffer.stride) } else { 0 },
-    group => if groups.is_bound(group, puzzle, pass) { groups.stride(group, puzzle) } else { 0 },
-  )
   prove every index in reads { puzzle.is_read(index) }
 }
 

@@ -156,6 +156,20 @@ pub inline fn Draft.price(self, member: Size, index: Size) -> Price? {
     bindings += 1
   }
 
+  // Neither product is more than the buffer's bytes with the item in it.
+  prove buffer.weight + added_weight == @puzzle.weight(after, index)
+  proof sums.product_grows(
+    buffer.size,
+    added_weight,
+    @puzzle.size(after, index),
+    @puzzle.weight(after, index),
+  )
+  proof sums.product_grows(
+    item.footprint.size,
+    buffer.weight + added_weight,
+    @puzzle.size(after, index),
+    @puzzle.weight(after, index),
+  )
   Price {
     own_bytes: item.footprint.size * (buffer.weight + added_weight),
     dragged_bytes: buffer.size * added_weight,

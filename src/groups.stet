@@ -14,7 +14,6 @@ pub fn of(homes: [Int], count: Size, puzzle: ProofOnly<Puzzle>) -> List<List<Siz
 
   var groups = List.filled(count, List<Size>())
   for member, home in homes {
-    invariant groups.size == count
     invariant every buffer, group in groups { lists(group, buffer, homes, member) }
 
     if home != homeless { groups[home].push(member) }
@@ -142,17 +141,7 @@ proof fn pass_matches(groups: [List<Size>], puzzle: Puzzle, homes: [Int], pass: 
   claim bindings(groups, puzzle, pass) == puzzle.bindings(homes, pass)
   claim fetched(groups, puzzle, pass) == puzzle.fetched(homes, pass)
 
-  sums.by_index(
-    groups,
-    group => Int(is_bound(group, puzzle, pass)),
-    buffer => Int(puzzle.binds(homes, buffer, pass)),
-  )
   sums.ends_in_zeros(groups.size, homes.size, buffer => Int(puzzle.binds(homes, buffer, pass)))
-  sums.by_index(
-    groups,
-    group => if is_bound(group, puzzle, pass) { stride(group, puzzle) } else { 0 },
-    buffer => if puzzle.binds(homes, buffer, pass) { puzzle.stride(homes, buffer) } else { 0 },
-  )
   sums.ends_in_zeros(groups.size, homes.size, buffer => if puzzle.binds(homes, buffer, pass) {
     puzzle.stride(homes, buffer)
   } else {
@@ -198,16 +187,4 @@ proof fn order_is_ignored(
     keep_to_limits(groups, puzzle),
     cost_as_much(groups, puzzle, homes)
   claim cost_as_much(sorted, puzzle, homes), keep_to_limits(sorted, puzzle)
-
-  prove every pass in 0..puzzle.weights.size {
-    bindings(sorted, puzzle, pass) == bindings(groups, puzzle, pass)
-      and fetched(sorted, puzzle, pass) == fetched(groups, puzzle, pass)
-  } by {
-    permutation_sum(groups, sorted, group => Int(is_bound(group, puzzle, pass)))
-    permutation_sum(groups, sorted, group => if is_bound(group, puzzle, pass) {
-      stride(group, puzzle)
-    } else {
-      0
-    })
-  }
 }

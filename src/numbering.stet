@@ -36,14 +36,12 @@ pub fn merge_vertices(mesh: Mesh, reads: [List<Size>]) -> Merged {
   spec read_by_any = sets[reads.size]
   leaders = merge.leaders_for_each(mesh, sets)
   finest = leaders[reads.size]
-  prove merge.are_leaders(finest, mesh, read_by_any)
   sources = choose_sources(mesh.triangles, finest)
   proof sources_differ(sources, finest, mesh, reads, read_by_any)
 
   var lists = List<TriangleList>()
   for pass, set in reads {
     invariant lists.size == pass
-    invariant every done, list in lists { list.stands_for(sources, mesh, reads[done]) }
 
     proof sources_cover_a_subset(sources, finest, leaders[pass], mesh, read_by_any, set)
     list = renumber(mesh.triangles, sources, leaders[pass])
@@ -84,14 +82,6 @@ proof fn sources_cover_a_subset(
   require merge.are_leaders(finest, mesh, all), merge.are_leaders(leaders, mesh, set)
   require are_in_range(sources, finest), covers(sources, mesh.triangles, finest)
   claim covers(sources, mesh.triangles, leaders)
-
-  prove every a in sources {
-    every b in mesh.triangles {
-      if finest[a] == finest[b] {
-        merge.are_equal(a, b, mesh, set) and leaders[a] == leaders[b]
-      }
-    }
-  }
 }
 
 proof fn sources_differ(
@@ -171,11 +161,7 @@ fn choose_sources(triangles: [u32], leaders: [u32]) -> List<u32> {
   var is_stored = List.filled(leaders.size, false)
   var sources = List.filled(leaders.size + 1, u32(0)), count = 0
   for corner, vertex in triangles {
-    invariant is_stored.size == leaders.size and sources.size == leaders.size + 1
     invariant count == is_stored.count(each => each)
-    invariant every at in 0..count {
-      sources[at] < leaders.size and is_stored[leaders[sources[at]]]
-    }
 
     invariant every leader, each in is_stored {
       if each {
@@ -184,7 +170,6 @@ fn choose_sources(triangles: [u32], leaders: [u32]) -> List<u32> {
     }
 
     invariant every done in 0..corner { is_stored[leaders[triangles[done]]] }
-    invariant sources[..count].all_distinct(source => leaders[source])
     invariant rules.are_in_order_of_use(sources[..count], triangles[..corner])
 
     // First uses are hard to predict, so every corner is written, and then kept or overwritten.

@@ -62,18 +62,13 @@ pub fn divide(puzzle: Puzzle, max_steps: Size) -> Division fails Problem {
   draft = Draft.new(copy puzzle)
 
   // The search would only find this out by trying every way to fill the buffers.
-  if draft.is_overfull() {
-    proof every_rival_loses(draft.homes, none, puzzle)
-    fail :no_layout_fits
-  }
-
+  if draft.is_overfull() { fail :no_layout_fits }
   var search = Search { draft, kinds: kinds.of(puzzle), steps_left: max_steps }
 
   // A plain depth-first search would spend its whole budget revising the last few items. So the
   // early rounds may only leave the most promising move a few times, but can do so at any level.
   var max_detours = 0, is_complete = false
   while not is_complete and search.steps_left >= 0 {
-    invariant search.draft.puzzle == puzzle and 0 <= max_detours <= puzzle.items.size
     invariant if search.steps_left >= 0 { search.draft.history.size == 0 }
     invariant if is_complete { is_unbeaten(search.record(), puzzle) }
     invariant search.best is not none
@@ -206,11 +201,7 @@ fn Search.advance(edit self) -> Choice? {
   claim terminates
 
   cost = @draft.least_cost()
-  if not @improves(cost) {
-    proof rivals.better_record_rules_out(@draft.homes, @record(), cost, @draft.puzzle)
-    return none
-  }
-
+  if not @improves(cost) { return none }
   if @kinds.all(kind => kind.unplaced_count() == 0) {
     proof kinds.all_are_placed(@kinds, @draft.puzzle, @draft.homes)
     @best = Found { cost, homes: @draft.homes, buffer_count: @draft.buffer_count }
@@ -221,10 +212,6 @@ fn Search.advance(edit self) -> Choice? {
   var steps_left = @steps_left
   choice = next_choice(@draft, @kinds, cost, edit steps_left)
   @steps_left = steps_left
-  prove if choice is none { are_ruled_out(@draft.homes, @record(), @draft.puzzle) } by {
-    rivals.better_record_rules_out(@draft.homes, @record(), none, @draft.puzzle)
-  }
-
   choice
 }
 
@@ -325,7 +312,6 @@ fn moves_for(draft: Draft, kind: Kind, others: Cost, floors: ProofOnly<List<Int>
   proof moves_are_in_range(kind, draft.buffer_count, puzzle, homes)
   var moves = List<Move>()
   for buffer in kind.first_allowed_buffer(draft.homes)..draft.buffer_count + 1 {
-    invariant every move in moves { move.is_allowed(puzzle, homes, kind.next_member()) }
     invariant cover_moves(moves, buffer, kind.next_member(), puzzle, homes)
 
     price = draft.price(kind.next_member(), buffer) else continue
@@ -361,13 +347,8 @@ fn outlook_for(draft: Draft, kind: Kind, index: Size) -> Outlook? {
   claim terminates
 
   needed = draft.needed_bytes(kind.next_member())
-  proof moves_are_in_range(kind, draft.buffer_count, puzzle, draft.homes)
   var least: Outlook? = none
   for buffer in kind.first_allowed_buffer(draft.homes)..draft.buffer_count + 1 {
-    invariant if least is some(outlook) {
-      outlook.kind == index and is_share(outlook.own_bytes, puzzle, kind.next_member())
-    }
-
     invariant is_least(least, buffer, kind.next_member(), puzzle, draft.homes)
 
     price = draft.price(kind.next_member(), buffer) else continue
@@ -384,6 +365,7 @@ fn outlook_for(draft: Draft, kind: Kind, index: Size) -> Outlook? {
   least
 }
 
+// Places a kind's next item, which is `member`.
 fn Search.place(edit self, index: Size, buffer: Size, member: ProofOnly<Size>) {
   spec puzzle = old @draft.puzzle
   proved require index < @kinds.size and is_next(member, puzzle, @draft.homes)
@@ -403,6 +385,7 @@ fn Search.place(edit self, index: Size, buffer: Size, member: ProofOnly<Size>) {
   @kinds[index].placed_count += 1
 }
 
+// Takes out the item that was placed last, which leaves the homes at `start`.
 fn Search.undo(edit self, index: Size, start: ProofOnly<List<Int>>) {
   spec puzzle = old @draft.puzzle
   proved require index < @kinds.size and @draft.history.size > 0

@@ -29,22 +29,11 @@ pub proof fn costs_fit_unless_huge(
 
   vertex_count = Int(mesh.vertex_count)
   sums.pairwise(weights, passes, weight => Int(weight), pass => vertex_count * pass.draws)
-  sum_scaled(passes, vertex_count, pass => Int(pass.draws), pass => vertex_count * pass.draws)
-  sums.pairwise(
-    items,
-    mesh.attributes,
-    item => item.footprint.size + item.footprint.alignment + limits.stride_alignment,
-    each => each.size + 3 * strictest(each, limits),
-  )
 
   fetches = vertex_count * passes.sum(pass => pass.draws) + passes.size
   widest = mesh.attributes.sum(each => each.size + 3 * strictest(each, limits))
   room = items.sum(item => item.footprint.size + item.footprint.alignment + limits.stride_alignment)
-  prove 0 <= weights.sum() <= fetches and weights.size <= fetches
   sums.product_grows(weights.sum(), room, fetches + 1, widest + 1)
-  sums.product_grows(weights.size, room, fetches + 1, widest + 1)
-  sums.product_grows(weights.sum(), 1, fetches + 1, widest + 1)
-  sums.product_grows(1, room, fetches + 1, widest + 1)
 }
 
 proof fn lone_stride_holds(attribute: Attribute, limits: Limits) {
@@ -58,14 +47,11 @@ proof fn lone_stride_holds(attribute: Attribute, limits: Limits) {
   step = strictest(attribute, limits)
   own = layout.alignment_on(attribute, limits)
   size = layout.size_on(attribute, limits)
-  prove stride % step == 0 and stride >= attribute.size
   layout.weaker_alignment_holds(stride, step, attribute.alignment)
   layout.weaker_alignment_holds(stride, step, limits.offset_alignment)
   layout.weaker_alignment_holds(stride, step, limits.stride_alignment)
-  layout.rounding_gives_next_multiple(attribute.size, own)
   layout.next_multiple_is_least(attribute.size, own, size, stride)
   layout.rounding_gives_next_multiple(size, step)
-  layout.next_multiple_is_least(size, step, rounded(size, step), stride)
 }
 
 spec fn is_read_by(pass: Pass, index: Int, mesh: Mesh) -> Bool {
@@ -76,8 +62,6 @@ proof fn reads_by_index(pass: Pass, mesh: Mesh, reads: fn(Int) -> Bool) {
   require every index in 0..mesh.attributes.size { reads(index) == is_read_by(pass, index, mesh) }
   claim range_list(0, mesh.attributes.size).count(reads)
     == mesh.attributes.count(each => pass.reads.has(each.name))
-
-  sums.by_index(mesh.attributes, each => Int(pass.reads.has(each.name)), index => Int(reads(index)))
 }
 
 proof fn puzzle_has_room(puzzle: Puzzle, mesh: Mesh, passes: [Pass], limits: Limits) {
@@ -128,11 +112,7 @@ proof fn something_fits(mesh: Mesh, passes: [Pass], limits: Limits) {
     lone_stride_holds(attribute, limits)
   }
 
-  prove every pass in passes { other.bindings(pass, mesh) <= limits.max_bindings } by {
-    reads_by_index(pass, mesh, buffer => other.binds(buffer, pass, mesh))
-  }
-
-  prove other.fits(mesh, passes, limits)
+  prove every pass in passes { other.bindings(pass, mesh) <= limits.max_bindings }
 }
 
 pub proof fn room_is_enough(puzzle: Puzzle, mesh: Mesh, passes: [Pass], limits: Limits) {

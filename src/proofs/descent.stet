@@ -35,14 +35,6 @@ proof fn bindings_are_few(puzzle: Puzzle, homes: [Int], pass: Int) {
     <= range_list(0, homes.size).count(member => puzzle.reads(pass, member))
 
   all = range_list(0, homes.size)
-  prove every buffer in 0..homes.size {
-    puzzle.read_count(homes, buffer, pass)
-      == all.sum(member => if home_of(homes, member) == buffer {
-        Int(home_of(homes, member) != homeless and puzzle.reads(pass, member))
-      } else {
-        0
-      })
-  }
 
   sums.by_group(
     homes.size,
@@ -54,11 +46,6 @@ proof fn bindings_are_few(puzzle: Puzzle, homes: [Int], pass: Int) {
     all,
     buffer => Int(puzzle.binds(homes, buffer, pass)),
     buffer => puzzle.read_count(homes, buffer, pass),
-  )
-  sum_le(
-    all,
-    member => Int(home_of(homes, member) != homeless and puzzle.reads(pass, member)),
-    member => Int(puzzle.reads(pass, member)),
   )
 }
 
@@ -84,7 +71,5 @@ proof fn new_buffer_is_a_move(member: Int, count: Int, puzzle: Puzzle, homes: [I
     } by {
       bindings_are_few(puzzle, after, pass)
     }
-
-    prove puzzle.allows(after)
   }
 }

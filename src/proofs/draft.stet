@@ -98,9 +98,6 @@ proof fn step_unwinds(
   )
 
   after = before.with_item_at(last.item, index)
-  prove after[last.item] == index
-  prove every member, home in before { home == homeless or after[member] == home }
-  prove uses_buffers(after, max(count, index + 1))
   prove after.with_item_at(last.item, homeless) == before
   prove (history + [last])[..history.size] == history
   if index == count {
@@ -108,9 +105,6 @@ proof fn step_unwinds(
   } else if before.find(index) is some(member) {
     totals.buffer_holds_item(puzzle, before, member)
   }
-
-  prove (puzzle.size(before, index) == 0) == (index == count)
-  unfold unwinds(history + [last], puzzle, after, max(count, index + 1))
 }
 
 proof fn last_step(history: [Placement], puzzle: Puzzle, after: [Int], count: Int) {
@@ -125,8 +119,6 @@ proof fn last_step(history: [Placement], puzzle: Puzzle, after: [Int], count: In
   claim last.previous_alignment == puzzle.alignment(before, index)
   claim unwinds(history[..history.size - 1], puzzle, before, earlier_count)
   claim puzzle.allows(before) and uses_buffers(before, earlier_count) and earlier_count >= 0
-
-  unfold unwinds(history, puzzle, after, count) 2
 }
 
 proof fn there_is_a_spare_buffer(
@@ -140,8 +132,6 @@ proof fn there_is_a_spare_buffer(
     0 <= member < homes.size,
     homes[member] == homeless
   claim count <= history.size < homes.size
-
-  count_with(homes, member, 0, home => home != homeless)
 }
 
 proof fn step_changes(puzzle: Puzzle, before: [Int], after: [Int], member: Int, index: Int) {
@@ -203,7 +193,6 @@ proof fn step_is_allowed(puzzle: Puzzle, before: [Int], after: [Int], member: In
       and every pass in puzzle.items[member].readers { can_bind(puzzle, before, index, pass) })
 
   step_changes(puzzle, before, after, member, index)
-  prove after[member] == index
 }
 
 proof fn price_fits(puzzle: Puzzle, before: [Int], after: [Int], member: Int, index: Int) {
@@ -223,7 +212,6 @@ proof fn price_fits(puzzle: Puzzle, before: [Int], after: [Int], member: Int, in
       and 0 <= totals.unbound_count(puzzle, before, index, readers[..done]) <= done
   }
 
-  totals.totals_fit(puzzle)
   totals.buffer_fits(puzzle, after, index)
   prove puzzle.size(before, index) <= puzzle.stride(before, index)
 }
@@ -313,12 +301,6 @@ proof fn spare_buffers_add_nothing(puzzle: Puzzle, homes: [Int], count: Int) {
   prove every index in count..homes.size { puzzle.size(homes, index) == 0 } by {
     totals.unused_buffer_is_empty(puzzle, homes, index)
   }
-
-  sums.ends_in_zeros(
-    count,
-    homes.size,
-    index => puzzle.size(homes, index) * puzzle.weight(homes, index),
-  )
 }
 
 // These three are the sums in `least_cost`, part of the way through.
@@ -453,8 +435,6 @@ proof fn items_fit_in_buffers(rival: Rival, puzzle: Puzzle, stride: Int, most: I
     member => if puzzle.is_read(member) { puzzle.size_of(member) } else { 0 },
   )
   sums.ends_in_zeros(used, puzzle.items.size, index => puzzle.size(rival.homes, index))
-  sum_bounds(range_list(0, used), index => puzzle.size(rival.homes, index), 0, stride)
-  sums.product_grows(stride, used, stride, most)
 }
 
 proof fn reads_fit_in_bindings(rival: Rival, puzzle: Puzzle, homes: [Int], stride: Int, pass: Int) {
@@ -477,7 +457,6 @@ proof fn reads_fit_in_bindings(rival: Rival, puzzle: Puzzle, homes: [Int], strid
     index => if puzzle.binds(rival.homes, index, pass) { stride } else { 0 },
   )
   prove puzzle.bound_size(rival.homes, pass) <= stride * puzzle.bindings(rival.homes, pass)
-  sums.product_grows(stride, puzzle.bindings(rival.homes, pass), stride, puzzle.limits.max_bindings)
 }
 
 proof fn nothing_fits_if_overfull(puzzle: Puzzle, homes: [Int], stride: Int) {

@@ -97,14 +97,12 @@ proof fn floors_gain_a_kind(
   claim raised[kind.members[kind.placed_count]] == floor
   claim every member, item in puzzle.items { item == kind.item or raised[member] == floors[member] }
 
-  prove kind.tracks(puzzle, homes)
   prove every member, each in floors {
     if is_waiting(member, kind) {
       each == 0 and homes[member] == homeless and puzzle.items[member] == kind.item
     }
   }
 
-  prove stay_under(raised, puzzle, homes)
   prove every member in 0..homes.size {
     if is_waiting(member, kind) {
       puzzle.is_read(member) and is_floor(floor, member, puzzle, homes)
@@ -134,9 +132,6 @@ proof fn floor_adds_up(floors: [Int], raised: [Int], kind: Kind, floor: Int, puz
   claim raised.sum() == floors.sum() + (kind.members.size - kind.placed_count) * floor
 
   waiting = kind.members[kind.placed_count..]
-  prove every member in 0..floors.size {
-    is_waiting(member, kind) == any each in waiting { each == member }
-  }
 
   sums.over_subset(
     waiting,
@@ -154,12 +149,8 @@ proof fn floors_fit(floors: [Int], puzzle: Puzzle, homes: [Int]) {
   claim floors.sum() >= 0 and puzzle.unpadded_bytes(homes) >= 0
   claim puzzle.unpadded_bytes(homes) + floors.sum() <= Int.max_value()
 
-  totals.totals_fit(puzzle)
   totals.bytes_are_shares(puzzle, homes)
   sums.by_index(floors, each => each, member => floors.get(member) else 0)
-  prove every member in 0..homes.size {
-    is_share(totals.share(puzzle, homes, member), puzzle, member)
-  }
 
   totals.shares_fit(
     puzzle,
@@ -219,9 +210,7 @@ proof fn item_pays_its_part(
       puzzle.weight(rival.homes, after[member]),
     )
   } else if floors[member] != 0 {
-    prove every other, home in homes { home == homeless or after[other] == home }
     prove rival.extends(homes) and is_in_order(rival.homes[member], member, puzzle, homes)
-    prove is_floor(floors[member], member, puzzle, homes)
   }
 }
 
@@ -260,8 +249,6 @@ proof fn rival_pays_the_bound(
     member => others.get(member) else 0,
     member => totals.share(puzzle, rival.homes, member),
   )
-  prove others.sum() == floors.sum() - floors[next]
-  prove puzzle.unpadded_bytes(placed) + others.sum() <= puzzle.unpadded_bytes(rival.homes)
   rivals.padding_only_adds(rival, puzzle)
 }
 

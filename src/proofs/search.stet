@@ -110,21 +110,6 @@ spec fn are_settled(path: [Choice], record: Cost?, puzzle: Puzzle) -> Bool {
 proof fn settled_for_good(path: [Choice], record: Cost?, earlier: Cost?, puzzle: Puzzle) {
   require are_settled(path, earlier, puzzle), is_as_good(record, earlier)
   claim are_settled(path, record, puzzle)
-
-  prove every choice in path {
-    every at, move in choice.moves {
-      if at < choice.tried - 1 {
-        are_ruled_out(choice.start.with_item_at(choice.member, move.buffer), record, puzzle)
-      }
-    }
-  } by {
-    rivals.better_record_rules_out(
-      choice.start.with_item_at(choice.member, move.buffer),
-      record,
-      earlier,
-      puzzle,
-    )
-  }
 }
 
 // The moves are sorted, so once one can't beat the record, none of the rest can.
@@ -138,13 +123,6 @@ proof fn choice_is_used_up(choice: Choice, count: Int, record: Cost?, puzzle: Pu
     if at >= choice.tried {
       are_ruled_out(choice.start.with_item_at(choice.member, move.buffer), record, puzzle)
     }
-  } by {
-    rivals.better_record_rules_out(
-      choice.start.with_item_at(choice.member, move.buffer),
-      record,
-      move.bound,
-      puzzle,
-    )
   }
 
   symmetry.moves_cover_everything(choice.member, count, record, puzzle, choice.start)
@@ -155,6 +133,7 @@ proof fn every_rival_loses(homes: [Int], record: Cost?, puzzle: Puzzle) {
   require are_ruled_out(homes, record, puzzle)
   claim is_unbeaten(record, puzzle)
 
+  // Every layout is a way to finish an empty draft.
   prove every rival: Rival {
     if rival.is_legal(puzzle) { rival.follows(homes, puzzle) }
   }
@@ -181,8 +160,6 @@ proof fn groups_keep_the_record(all: [List<Size>], best: Found, puzzle: Puzzle) 
   prove every pass in 0..puzzle.weights.size {
     puzzle.weight_of(pass) * groups.fetched(all, puzzle, pass)
       <= puzzle.weight_of(pass) * puzzle.least_fetched(best.homes, pass)
-  } by {
-    totals.fetches_fit(puzzle, best.homes, pass)
   }
 
   prove groups.bytes(all, puzzle) <= best.cost.bytes

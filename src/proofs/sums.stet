@@ -143,12 +143,6 @@ pub proof fn spans_fit(count: Int, end: Int, start: fn(Int) -> Int, length: fn(I
   if all.first_where(a => length(a) > 0 and start(a) + length(a) == end) is some(last) {
     earlier = start(last)
     spans_fit(count, earlier, start, length)
-    sum_differs_at(
-      all,
-      last,
-      a => if start(a) + length(a) <= end { length(a) } else { 0 },
-      a => if start(a) + length(a) <= earlier { length(a) } else { 0 },
-    )
   } else if end > 0 {
     spans_fit(count, end - 1, start, length)
   }

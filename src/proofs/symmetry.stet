@@ -211,7 +211,6 @@ proof fn tidying_makes_a_move(
   swapping_twins(rival, twin, next, puzzle)
   prove with_items_swapped(rival, twin, next).homes[next] == rival.homes[twin]
   swapping_buffers(with_items_swapped(rival, twin, next), next, buffer, puzzle)
-  prove other.extends(homes.with_item_at(next, buffer))
   rivals.part_is_allowed(other, puzzle, homes.with_item_at(next, buffer))
 }
 
@@ -254,7 +253,6 @@ proof fn tidying_keeps_order(
   spec after = homes.with_item_at(next, min(rival.homes[twin], count))
   claim tidied(rival, twin, next, count).follows(after, puzzle)
 
-  tidying_makes_a_move(rival, twin, next, count, puzzle, homes)
   other = tidied(rival, twin, next, count)
   prove every member, home in after {
     if home == homeless and puzzle.is_read(member) {
@@ -262,10 +260,6 @@ proof fn tidying_keeps_order(
     }
   } by {
     was = swapped(member, twin, next)
-    prove puzzle.items[was] == puzzle.items[member]
-      and homes[was] == homeless
-      and puzzle.is_read(was)
-    prove is_in_order(rival.homes[was], was, puzzle, homes)
     prove other.homes[member]
       == swapped(rival.homes[was], min(rival.homes[twin], count), rival.homes[twin])
   }
@@ -291,6 +285,8 @@ proof fn rival_loses_after_a_move(
   tidying_makes_a_move(rival, twin, next, count, puzzle, homes)
   tidying_keeps_order(rival, twin, next, count, puzzle, homes)
   prove are_ruled_out(homes.with_item_at(next, min(rival.homes[twin], count)), record, puzzle)
+
+  // The tidied rival follows that move, and costs just what the rival does.
   prove not tidied(rival, twin, next, count).beats(record, puzzle)
 }
 
@@ -388,10 +384,4 @@ proof fn rival_pays_the_floor(
   other = tidied(rival, twin, next, count)
   rivals.buffer_only_grows(other, puzzle, after, buffer)
   prove after[next] == buffer and other.homes[next] == buffer
-  sums.product_grows(
-    puzzle.size_of(next),
-    puzzle.weight(after, buffer),
-    puzzle.size_of(next),
-    puzzle.weight(other.homes, buffer),
-  )
 }

@@ -53,17 +53,12 @@ pub proof fn step_leaves_buffer(
     unfold puzzle.size(after, other)
   }
 
-  prove puzzle.alignment(before, other) == puzzle.alignment(after, other)
   prove every pass in 0..puzzle.weights.size {
     puzzle.binds(before, other, pass) == puzzle.binds(after, other, pass)
   }
 
-  prove puzzle.weight(before, other) == puzzle.weight(after, other) by {
-    unfold puzzle.weight(before, other)
-    unfold puzzle.weight(after, other)
-  }
+  prove puzzle.weight(before, other) == puzzle.weight(after, other)
 
-  prove puzzle.stride(before, other) == puzzle.stride(after, other)
   prove every pass in 0..puzzle.weights.size {
     puzzle.read_count(before, other, pass) == puzzle.read_count(after, other, pass)
   } by {
@@ -96,7 +91,6 @@ pub proof fn step_changes_buffer(
     each => if home_of(before, each) == buffer { puzzle.size_of(each) } else { 0 },
     each => if home_of(after, each) == buffer { puzzle.size_of(each) } else { 0 },
   )
-  prove after[member] == buffer
   prove every pass in 0..puzzle.weights.size {
     puzzle.binds(after, buffer, pass)
       == (puzzle.binds(before, buffer, pass) or puzzle.reads(pass, member))
@@ -262,20 +256,6 @@ pub proof fn totals_fit(puzzle: Puzzle) {
     item => item.footprint.size + item.footprint.alignment + puzzle.limits.stride_alignment,
     member => puzzle.room_of(member),
   )
-  sum_bounds(
-    range_list(0, puzzle.items.size),
-    member => Int(puzzle.limits.stride_alignment),
-    puzzle.limits.stride_alignment,
-    puzzle.limits.stride_alignment,
-  )
-  prove puzzle.total_size() + puzzle.items.size * puzzle.limits.stride_alignment <= puzzle.widest()
-  sums.product_grows(
-    puzzle.total_size(),
-    puzzle.weights.sum(),
-    puzzle.widest(),
-    puzzle.weights.sum(),
-  )
-  sums.product_grows(puzzle.items.size, puzzle.weights.size, puzzle.widest(), puzzle.weights.size)
 }
 
 pub proof fn buffer_fits(puzzle: Puzzle, homes: [Int], buffer: Int) {
@@ -283,13 +263,6 @@ pub proof fn buffer_fits(puzzle: Puzzle, homes: [Int], buffer: Int) {
   claim 0 <= puzzle.size(homes, buffer) * puzzle.weight(homes, buffer) <= Int.max_value()
 
   totals_fit(puzzle)
-  prove puzzle.size(homes, buffer) <= puzzle.total_size()
-  sums.product_grows(
-    puzzle.size(homes, buffer),
-    puzzle.weight(homes, buffer),
-    puzzle.total_size(),
-    puzzle.weights.sum(),
-  )
 }
 
 pub proof fn bindings_fit(puzzle: Puzzle, homes: [Int]) {
@@ -340,7 +313,6 @@ pub proof fn shares_fit(puzzle: Puzzle, of_item: fn(Int) -> Int) {
     member => puzzle.size_of(member),
     member => puzzle.size_of(member) * puzzle.weights.sum(),
   )
-  sum_le(all, of_item, member => puzzle.size_of(member) * puzzle.weights.sum())
 }
 
 pub proof fn unpadded_bytes_fit(puzzle: Puzzle, homes: [Int]) {

@@ -63,10 +63,8 @@ proof fn footprint_ends_in_time(attribute: Attribute, offset: Int, next: Int, li
   claim offset + layout.size_on(attribute, limits) <= next
 
   step = layout.alignment_on(attribute, limits)
-  layout.rounding_gives_next_multiple(attribute.size, step)
   room = if step == attribute.alignment { Int(attribute.size) } else { next - offset }
   prove room % step == 0
-  layout.next_multiple_is_least(attribute.size, step, layout.size_on(attribute, limits), room)
 }
 
 spec fn offset_of(other: Alternative, index: Int) -> Int {
@@ -91,10 +89,6 @@ proof fn footprints_are_apart(
   claim a == b
     or offset_of(other, a) + puzzle.size_of(a) <= offset_of(other, b)
     or offset_of(other, b) + puzzle.size_of(b) <= offset_of(other, a)
-
-  prove other.is_well_placed(a, mesh, limits)
-    and other.is_well_placed(b, mesh, limits)
-    and other.overlaps_nothing(a, mesh, passes)
 
   footprint_ends_in_time(
     mesh.attributes[a],
@@ -166,12 +160,6 @@ proof fn pass_costs_the_same(
   prove every buffer in 0..homes.size {
     puzzle.binds(homes, buffer, at) == other.binds(buffer, pass, mesh)
   }
-
-  count_same(
-    range_list(0, homes.size),
-    buffer => puzzle.binds(homes, buffer, at),
-    buffer => other.binds(buffer, pass, mesh),
-  )
 }
 
 proof fn alternative_is_a_rival(
@@ -196,13 +184,6 @@ proof fn alternative_is_a_rival(
   same_are_read(puzzle, mesh, passes, limits)
   prove every buffer, stride in other.strides { puzzle.size(rival.homes, buffer) <= stride } by {
     footprints_fit_stride(other, buffer, puzzle, mesh, passes, limits)
-  }
-
-  prove every index, home in rival.homes {
-    if puzzle.is_read(index) {
-      other.is_well_placed(index, mesh, limits)
-        and rival.stride(home) % puzzle.alignment_of(index) == 0
-    }
   }
 }
 
