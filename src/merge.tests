@@ -48,3 +48,15 @@ test "it matches the plain version" (seed: u32, vertex_count: u8) {
   sets = List.filled_by(4, _ => indexes.filter(_ => rng.below(2) == 0))
   expect leaders_for_each(mesh, sets) == sets.map(set => plain_leaders(mesh, set))
 }
+
+// These take billions of probes if they all go through the hash table, and the test then times out.
+test "different values that all have the same hash don't stall the merging" {
+  count = 100_000
+  var bytes = List<u8>()
+  for vertex in 0..count {
+    bytes.put_le64s([u64(vertex), mix(u64(vertex))], word => word)
+  }
+
+  expect hash(0, bytes.chunk(1, 16)) == hash(0, bytes.chunk(2, 16))
+  expect leaders_for_each(mesh_of(16, [bytes]), [[0]]) == [List.filled_by(count, at => u32(at))]
+}
