@@ -60,3 +60,47 @@ test "different values that all have the same hash don't stall the merging" {
   expect hash(0, bytes.chunk(1, 16)) == hash(0, bytes.chunk(2, 16))
   expect leaders_for_each(mesh_of(16, [bytes]), [[0]]) == [List.filled_by(count, at => u32(at))]
 }
+
+// Returns distinct values that hash to the first eighth of a table that's sized for `count` of
+// them. They're found by trial, so this works on any hash that has no secret.
+fn crowded_values(count: Size, size: u32, edit rng: random.Rng) -> List<List<u8>> {
+  slot_count = 2 << count.bit_width()
+  var values = List<List<u8>>(), value = List.filled_by(size, _ => u8(rng.below(256))), trial = 0
+  while values.size < count {
+    trial += 1
+    for at in 0..3 { value[at] = u8.wrap(trial >> (8 * at)) }
+    if Int(hash(0, value)) % slot_count < slot_count / 8 { values.push(value) }
+  }
+
+  values
+}
+
+test "merging is right and prompt for values that are chosen to crowd the hash table" {
+  size = u32(each(3, 4, 12, 20))
+  var rng = random.new(size)
+  palette = crowded_values(200_000, size, edit rng)
+
+  // Some values are used more than once, and an earlier attribute has parted some of those uses.
+  picks = List.filled_by(204_000, vertex => if 2000 <= vertex < 202_000 {
+    vertex - 2000
+  } else {
+    rng.below(200_000)
+  })
+
+  crowded = Attribute { name: "", size, alignment: 1, bytes: picks.flat_map(pick => palette[pick]) }
+  side = Attribute {
+    name: "",
+    size: 1,
+    alignment: 1,
+    bytes: picks.map(_ => u8(rng.below(20) / 19)),
+  }
+
+  mesh = Mesh { vertex_count: u32(picks.size), attributes: [side, crowded], triangles: [] }
+
+  var firsts = Map<(Int, u8), u32>()
+  expected = List.filled_by(
+    picks.size,
+    vertex => firsts.get_or_insert((picks[vertex], side.bytes[vertex]), u32(vertex)),
+  )
+  expect leaders_for_each(mesh, [[0, 1]]) == [expected]
+}
