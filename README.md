@@ -83,6 +83,7 @@ These are the claims on [`plan`](vertexstreams.stet), and they hold for every in
 ## What's only tested
 - That the search finds a layout before its steps run out, on a device where attributes have to share buffers, and that it finishes, so that `is_optimal` is true. Both are tested on drawn cases of up to seven attributes.
 - How good a layout is when the steps run out. [test/quality.stet](test/quality.stet) plans 30 drawn cases of 32 attributes, 8 passes and 4 bindings, and compares each with a layout from simulated annealing. The planner's layouts fetch 4.2% more bytes on average, and 9.2% more at worst. The test fails above 4.5% or 10%.
+- That merging stays quick on a mesh whose values were picked to collide in its hash table. It sorts them instead.
 - Which reason is given for malformed input.
 - That padding is zeros, that an attribute is stored only once and only if it's read, the order of a buffer's fields, and that a pass refers to the first of the stored vertices that look the same to it.
 - `PassPlan.fetched_bytes`.

@@ -13,6 +13,11 @@ const empty_slot: u32 = 0
 // How many vertices ahead a slot of the hash table is requested from memory.
 const prefetch_distance = 16
 
+// The hash has no secret, so a mesh's values can be picked to collide. The table is given up once
+// its probes have passed over this many slots for each stray, which is about what doing without it
+// costs. Random values pass over less than one.
+const max_mean_probes = 64
+
 // Returns each vertex's leader, for each set of attribute indexes.
 pub fn leaders_for_each(mesh: Mesh, sets: [List<Size>]) -> List<List<u32>> {
   proved require mesh.is_well_formed()
@@ -111,14 +116,7 @@ type Stray { vertex: u32, hash: u32 }
 inline fn split(edit leaders: List<u32>, values: [u8], size: u32) {
   proved require values.size == leaders.size * size and leaders.size <= u32.max_value()
   proved require lead_their_classes(leaders)
-  claim leaders.size == old leaders.size and lead_their_classes(leaders)
-  claim every vertex, leader in leaders { are_twins(leader, vertex, old leaders, values, size) }
-  claim every a in 0..leaders.size {
-    every b in 0..leaders.size {
-      if are_twins(a, b, old leaders, values, size) { leaders[a] == leaders[b] }
-    }
-  }
-
+  claim is_split(leaders, old leaders, values, size)
   claim never panics
   claim terminates
 
@@ -129,6 +127,7 @@ inline fn split(edit leaders: List<u32>, values: [u8], size: u32) {
   before = copy leaders
   var slots = List.filled(2 << strays.size.bit_width(), empty_slot)
   mask = slots.size - 1
+  var probes_left = max_mean_probes * strays.size
   spec var places = List<Int>()  // The slot of each stray's new leader.
   for index, stray in strays {
     invariant leaders.size == before.size and places.size == index
@@ -153,6 +152,12 @@ inline fn split(edit leaders: List<u32>, values: [u8], size: u32) {
     }
 
     slot = probe(stray, slots, before, values, size)
+    probes_left -= (slot - stray.hash) & mask
+    if probes_left < 0 {
+      leaders = split_by_sorting(before, values, size)
+      return
+    }
+
     if slots[slot] == empty_slot { slots[slot] = stray.vertex }
     leaders[stray.vertex] = slots[slot]
     spec places = places + [slot]
@@ -164,6 +169,38 @@ inline fn split(edit leaders: List<u32>, values: [u8], size: u32) {
       if are_twins(a.vertex, b.vertex, before, values, size) { places[i] == places[j] }
     }
   }
+}
+
+// This is many times slower than the hash table, but takes n log n comparisons at worst.
+fn split_by_sorting(before: [u32], values: [u8], size: u32) -> List<u32> {
+  proved require values.size == before.size * size and before.size <= u32.max_value()
+  claim is_split(result, before, values, size)
+  claim never panics
+  claim terminates
+
+  // The sort is stable, so it puts twins side by side with the first of them in front.
+  keys = List.filled_by(before.size, vertex => (before[vertex], values.chunk(vertex, size)))
+  order = keys.sorted_indexes((a, b) => a < b)
+  var leaders = List.filled_by(before.size, vertex => u32(vertex))
+  for at, vertex in order {
+    invariant leaders.size == before.size
+    invariant every later in at..order.size { leaders[order[later]] == order[later] }
+    invariant every each, leader in leaders {
+      leader <= each and leaders[leader] == leader and keys[leader] == keys[each]
+    }
+
+    invariant every done in 0..at {
+      every earlier in 0..done {
+        if keys[order[earlier]] == keys[order[done]] {
+          leaders[order[earlier]] == leaders[order[done]]
+        }
+      }
+    }
+
+    if at > 0 and keys[vertex] == keys[order[at - 1]] { leaders[vertex] = leaders[order[at - 1]] }
+  }
+
+  leaders
 }
 
 inline fn find_strays(leaders: [u32], values: [u8], size: u32) -> List<Stray> {
@@ -211,6 +248,18 @@ inline fn probe(stray: Stray, slots: [u32], before: [u32], values: [u8], size: u
 
     slot = (slot + 1) & mask
   }
+}
+
+// Whether two vertices have the same leader just when they're twins.
+spec fn is_split(leaders: [u32], before: [u32], values: [u8], size: u32) -> Bool {
+  leaders.size == before.size
+    and lead_their_classes(leaders)
+    and (every vertex, leader in leaders { are_twins(leader, vertex, before, values, size) })
+    and every a in 0..leaders.size {
+      every b in 0..leaders.size {
+        if are_twins(a, b, before, values, size) { leaders[a] == leaders[b] }
+      }
+    }
 }
 
 // Whether two vertices were in one class before the split, and have the same value.
