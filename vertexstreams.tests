@@ -295,3 +295,35 @@ test "a device with a buffer for each attribute gets a plan in few steps" {
   expect plan(square(), two_passes(), limits, max_steps: 27).buffers.size == 2
   expect plan(square(), two_passes(), limits, max_steps: 0) fails :out_of_steps(0)
 }
+
+// Each pass reads about one attribute in `rarity`, and the mesh has a single vertex.
+fn sparse_case(
+  attribute_count: Size,
+  pass_count: Size,
+  rarity: Int,
+  edit rng: random.Rng,
+) -> (Mesh, List<Pass>) {
+  attributes = List.filled_by(attribute_count, index => {
+    size = 4 + 4 * rng.below(4)
+    Attribute { name: "a{index}", size: u32(size), alignment: 4, bytes: List.filled(size, u8(0)) }
+  })
+
+  names = attributes.map(attribute => attribute.name)
+  passes = List.filled_by(pass_count, index => {
+    Pass {
+      name: "p{index}",
+      reads: names.filter(_ => rng.below(rarity) == 0),
+      draws: u32(1 + rng.below(4)),
+    }
+  })
+
+  (Mesh { vertex_count: 1, attributes, triangles: [0, 0, 0] }, passes)
+}
+
+test "a mesh that fits in one buffer gets a plan, though the search meets only dead ends" {
+  var rng = random.new(76)
+  (mesh, passes) = sparse_case(80, 40, 10, edit rng)
+  limits = Limits { max_bindings: 4, max_stride: 2048, stride_alignment: 4, offset_alignment: 4 }
+  expect mesh.attributes.sum(attribute => Int(attribute.size)) <= limits.max_stride
+  expect is_within_limits(plan(mesh, passes, limits), mesh, limits)
+}
