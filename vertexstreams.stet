@@ -56,9 +56,13 @@ pub fn plan(mesh: Mesh, passes: [Pass], limits: Limits, max_steps: Size = defaul
       or fails :out_of_steps(max_steps))
   claim if fails :no_layout_fits { alternatives.none_fits(mesh, passes, limits) }
   claim if fails :too_many_bytes { refusals.is_huge(mesh, passes, limits) }
-  spec count = mesh.attributes.size
+
+  // Where a layout is plain to see, no lack of steps is an excuse.
   claim if inputs.are_valid(mesh, passes, limits) and not refusals.is_huge(mesh, passes, limits) {
-    if refusals.has_room(mesh, passes, limits) and max_steps >= count * count * count { succeeds }
+    if refusals.has_room(mesh, passes, limits)
+        or alternatives.one_buffer_fits(mesh, passes, limits) {
+      succeeds
+    }
   }
 
   claim never panics

@@ -327,3 +327,23 @@ test "a mesh that fits in one buffer gets a plan, though the search meets only d
   expect mesh.attributes.sum(attribute => Int(attribute.size)) <= limits.max_stride
   expect is_within_limits(plan(mesh, passes, limits), mesh, limits)
 }
+
+test "a mesh that packs loosely into the buffers that any pass may bind needs no steps" (
+  seed: u32,
+) {
+  var rng = random.new(seed)
+  (mesh, passes) = sparse_case(1 + rng.below(40), 1 + rng.below(20), 1 + rng.below(8), edit rng)
+  total = mesh.attributes.sum(attribute => Int(attribute.size))
+  count = 1 + rng.below(4)
+
+  // No attribute is over 16 bytes, so a buffer can't refuse one until it has its share of them all.
+  limits = Limits {
+    max_bindings: u32(count),
+    max_stride: u32(total.ceil_div(count) + 16),
+    stride_alignment: 4,
+    offset_alignment: 4,
+    max_buffers: if rng.below(2) == 0 { u32(count) } else { none },
+  }
+
+  expect is_within_limits(plan(mesh, passes, limits, max_steps: each(0, 1000)), mesh, limits)
+}

@@ -71,6 +71,13 @@ pub spec fn none_fits(mesh: Mesh, passes: [Pass], limits: Limits) -> Bool {
   every other: Alternative { not other.fits(mesh, passes, limits) }
 }
 
+// Whether the device would take all the attributes that are read in a single buffer.
+pub spec fn one_buffer_fits(mesh: Mesh, passes: [Pass], limits: Limits) -> Bool {
+  any other: Alternative {
+    other.fits(mesh, passes, limits) and every place in other.places { place.buffer == 0 }
+  }
+}
+
 // Whether no layout that fits would fetch fewer bytes, or as few with fewer bindings.
 pub spec fn none_is_better(plan: Plan, mesh: Mesh, passes: [Pass], limits: Limits) -> Bool {
   every other: Alternative {
