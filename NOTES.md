@@ -12,7 +12,7 @@
 4. No layout that I'm given breaks my device's limits.
 5. If I'm told that a layout is the best, no other fetches fewer bytes, or as few with fewer bindings. If I'm told that none fits, none does.
 6. A malformed mesh, pass or limit is refused with a reason, and doesn't crash my program.
-7. If my device would let each attribute have its own buffer, and I allow the steps that README.md asks for, I get a plan, unless it's too large to count.
+7. If my device would let each attribute have its own buffer, or would take them all in one, I get a plan however few steps I allow, unless it's too large to count or to fit in memory.
 
 ## Other rules
 - Values are equal only if their bytes are, so 0.0 and -0.0 stay apart, and identical NaNs merge.

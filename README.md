@@ -45,7 +45,7 @@ To draw, upload the `bytes` of each of `plan.buffers` once. For each pass, bind 
 ## How the layout is chosen
 A pass costs its `draws`, times its distinct vertices, times the strides of the buffers that it binds. The planner searches for the layout with the lowest total, and among those for the fewest bindings.
 
-The search stops after `max_steps`, which is `plan`'s optional last argument. If it hasn't finished by then, it uses the best layout so far and sets `is_optimal` to false, or fails with `:out_of_steps` if it has none. The same input always gives the same plan.
+It starts from a plain layout, which puts each attribute, from the largest down, in the first buffer that can take it. The search stops after `max_steps`, which is `plan`'s optional last argument. If it hasn't finished by then, it uses the best layout so far and sets `is_optimal` to false. It fails with `:out_of_steps` only if the plain layout didn't fit and it has found no other. The same input always gives the same plan.
 
 These times are from [test/large.stet](test/large.stet), on one core.
 
@@ -73,7 +73,7 @@ These are the claims on [`plan`](vertexstreams.stet), and they hold for every in
 **`plan` never panics, always ends, and only refuses for a reason.** [src/inputs.stet](src/inputs.stet) and [src/refusals.stet](src/refusals.stet) have the exact conditions.
 - It refuses input as malformed if, and only if, it is.
 - It fails with `:too_many_bytes` only if the mesh has over 2^31 vertices, or if a rough count of the bytes that its passes could fetch reaches 2^63.
-- Apart from those two cases, it returns a plan whenever the device would let each attribute have a buffer to itself, and `max_steps` is at least the cube of the number of attributes. The default is enough for 215 attributes.
+- Apart from those two cases, it returns a plan whenever the device would let each attribute have a buffer to itself, or would take all those that are read in one buffer. That holds even if `max_steps` is 0.
 
 ### Where the proofs stop
 - They assume that memory doesn't run out. A device with a huge `stride_alignment` can make a small mesh need huge buffers.
@@ -81,7 +81,8 @@ These are the claims on [`plan`](vertexstreams.stet), and they hold for every in
 - "Fewer bytes" is by the count in [How the layout is chosen](#how-the-layout-is-chosen), which doesn't model a GPU's caches.
 
 ## What's only tested
-- That the search finds a layout before its steps run out, on a device where attributes have to share buffers, and that it finishes, so that `is_optimal` is true. Both are tested on drawn cases of up to seven attributes.
+- That a layout is found when the attributes need several buffers but can't have one each. That's tested on drawn cases of up to 40 attributes that fit loosely, and of up to seven that may fit tightly.
+- That the search finishes, so that `is_optimal` is true. That's tested on drawn cases of up to seven attributes.
 - How good a layout is when the steps run out. [test/quality.stet](test/quality.stet) plans 30 drawn cases of 32 attributes, 8 passes and 4 bindings, and compares each with a layout from simulated annealing. The planner's layouts fetch 4.2% more bytes on average, and 9.2% more at worst. The test fails above 4.5% or 10%.
 - That merging stays quick on a mesh whose values were picked to collide in its hash table. It sorts them instead.
 - Which reason is given for malformed input.

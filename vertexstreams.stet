@@ -57,7 +57,7 @@ pub fn plan(mesh: Mesh, passes: [Pass], limits: Limits, max_steps: Size = defaul
   claim if fails :no_layout_fits { alternatives.none_fits(mesh, passes, limits) }
   claim if fails :too_many_bytes { refusals.is_huge(mesh, passes, limits) }
 
-  // Where a layout is plain to see, no lack of steps is an excuse.
+  // A buffer for each attribute, or one for them all, takes no steps to find.
   claim if inputs.are_valid(mesh, passes, limits) and not refusals.is_huge(mesh, passes, limits) {
     if refusals.has_room(mesh, passes, limits)
         or alternatives.one_buffer_fits(mesh, passes, limits) {
@@ -74,6 +74,7 @@ pub fn plan(mesh: Mesh, passes: [Pass], limits: Limits, max_steps: Size = defaul
   merged = numbering.merge_vertices(mesh, reads)
   puzzle = puzzle_for(mesh, passes, reads, limits, merged) else fail :too_many_bytes
   proof acceptance.room_is_enough(puzzle, mesh, passes, limits)
+  proof verdicts.one_buffer_is_enough(puzzle, mesh, passes, limits)
   division = search.divide(puzzle, max_steps) catch reason {
     prove if reason is :no_layout_fits { alternatives.none_fits(mesh, passes, limits) } by {
       verdicts.no_alternative_fits(puzzle, mesh, passes, limits)

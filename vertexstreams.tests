@@ -290,10 +290,21 @@ test "a plan whose costs an Int can't count is refused" {
   expect plan(square(), passes, wide) fails :too_many_bytes
 }
 
-test "a device with a buffer for each attribute gets a plan in few steps" {
+test "a device with a buffer for each attribute gets a plan, even with no steps" {
   limits = Limits { ..roomy, max_bindings: 2, max_buffers: 3, max_stride: 2 }
-  expect plan(square(), two_passes(), limits, max_steps: 27).buffers.size == 2
-  expect plan(square(), two_passes(), limits, max_steps: 0) fails :out_of_steps(0)
+  expect plan(square(), two_passes(), limits, max_steps: each(0, 27)).buffers.size == 2
+}
+
+test "a tight fit that there are no steps to find isn't said to be impossible" {
+  attributes = List.filled_by(6, index => {
+    Attribute { name: "a{index}", size: if index < 2 { 3 } else { 2 }, alignment: 1, bytes: [] }
+  })
+
+  mesh = Mesh { vertex_count: 0, attributes, triangles: [] }
+  passes = [Pass { name: "p", reads: attributes.map(attribute => attribute.name) }]
+  limits = Limits { ..roomy, max_bindings: 2, max_stride: 7 }
+  expect plan(mesh, passes, limits, max_steps: 2) fails :out_of_steps(2)
+  expect plan(mesh, passes, limits).buffers.map(buffer => Int(buffer.stride)) == [7, 7]
 }
 
 // Each pass reads about one attribute in `rarity`, and the mesh has a single vertex.

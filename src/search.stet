@@ -5,6 +5,7 @@
 // far.
 
 import ./draft { Draft, Placement }
+import ./first_fit
 import ./groups
 import ./kinds { Kind, is_next }
 import ./layout { rounded }
@@ -15,7 +16,6 @@ import ./proofs/totals
 import ./puzzle { Cost, Puzzle, home_of, homeless, uses_buffers }
 import ./rivals { Rival, are_ruled_out, is_as_good, is_in_order }
 
-part proofs/descent
 part proofs/floors
 part proofs/search
 
@@ -52,7 +52,7 @@ pub fn divide(puzzle: Puzzle, max_steps: Size) -> Division fails Problem {
   }
 
   claim if fails :out_of_steps(max_steps) {
-    not (has_room(puzzle) and max_steps >= steps_to_place(puzzle.items.size, puzzle))
+    not (first_fit.has_room(puzzle) or first_fit.fits_one_buffer(puzzle))
   }
 
   claim succeeds or fails :no_layout_fits or fails :out_of_steps(max_steps)
@@ -64,6 +64,13 @@ pub fn divide(puzzle: Puzzle, max_steps: Size) -> Division fails Problem {
   // The search would only find this out by trying every way to fill the buffers.
   if draft.is_overfull() { fail :no_layout_fits }
   var search = Search { draft, kinds: kinds.of(puzzle), steps_left: max_steps }
+  if first_fit.place_all(puzzle) is some(plain) {
+    search.best = Found {
+      cost: plain.least_cost(),
+      homes: plain.homes,
+      buffer_count: plain.buffer_count,
+    }
+  }
 
   // A plain depth-first search would spend its whole budget revising the last few items. So the
   // early rounds may only leave the most promising move a few times, but can do so at any level.
@@ -72,8 +79,7 @@ pub fn divide(puzzle: Puzzle, max_steps: Size) -> Division fails Problem {
     invariant if search.steps_left >= 0 { search.draft.history.size == 0 }
     invariant if is_complete { is_unbeaten(search.record(), puzzle) }
     invariant search.best is not none
-      or search.steps_left == max_steps
-      or not (has_room(puzzle) and max_steps >= steps_to_place(puzzle.items.size, puzzle))
+      or not (first_fit.has_room(puzzle) or first_fit.fits_one_buffer(puzzle))
     decreases (Int(not is_complete), search.steps_left + 1)
 
     is_complete = search.explore(max_detours)
@@ -93,26 +99,6 @@ pub fn divide(puzzle: Puzzle, max_steps: Size) -> Division fails Problem {
   division
 }
 
-// Whether each item could have a buffer to itself. No draft is then a dead end.
-pub spec fn has_room(puzzle: Puzzle) -> Bool {
-  opaque
-  count = puzzle.items.size
-  limits = puzzle.limits
-  (limits.max_buffers else count) >= count
-    and (every member in 0..count {
-      rounded(puzzle.size_of(member), max(puzzle.alignment_of(member), limits.stride_alignment))
-        <= limits.max_stride
-    })
-    and every pass in 0..puzzle.weights.size {
-      range_list(0, count).count(member => puzzle.reads(pass, member)) <= limits.max_bindings
-    }
-}
-
-// The most steps that it takes to place this many items, if none has to be taken out again.
-pub spec fn steps_to_place(count: Int, puzzle: Puzzle) -> Int {
-  count * (puzzle.items.size * puzzle.items.size)
-}
-
 // Runs one round of the search, and returns whether it left nothing untried.
 fn Search.explore(edit self, max_detours: Int) -> Bool {
   proved require @draft.history.size == 0 and @steps_left >= 0
@@ -120,7 +106,7 @@ fn Search.explore(edit self, max_detours: Int) -> Bool {
   claim if @steps_left >= 0 { @draft.history.size == 0 }
   claim result or @steps_left < old @steps_left
   claim if result { is_unbeaten(@record(), @draft.puzzle) }
-  claim if old @best is not none or (old self).can_finish() { @best is not none }
+  claim if old @best is not none { @best is not none }
   claim never panics
   claim terminates
 
@@ -136,10 +122,7 @@ fn Search.explore(edit self, max_detours: Int) -> Bool {
       are_ruled_out(@draft.homes, @record(), puzzle)
     }
 
-    invariant if @best is none and (old @best is not none or (old self).can_finish()) {
-      path.last() is some(last) and @will_go_on(last)
-    }
-
+    invariant if old @best is not none { @best is not none }
     invariant detours == path.count(each => each.tried > 1)
     invariant (is_complete and path.size == 0) or @steps_left < old @steps_left
     decreases (@steps_left + 1, path.size, moves_left(path))
@@ -193,10 +176,6 @@ fn Search.advance(edit self) -> Choice? {
 
   claim result is not none or are_ruled_out(@draft.homes, @record(), @draft.puzzle)
   claim is_as_good(@record(), (old self).record())
-  claim if @best is none and (old self).can_finish() {
-    result is some(choice) and @will_go_on(choice)
-  }
-
   claim never panics
   claim terminates
 
@@ -227,8 +206,6 @@ fn next_choice(draft: Draft, all: [Kind], least: Cost, edit steps_left: Int) -> 
   proved require any kind in all { kind.unplaced_count() > 0 }
   proved require least.bindings == draft.puzzle.total_bindings(draft.homes)
   claim -1 <= steps_left < old steps_left
-    and old steps_left - steps_left <= steps_to_place(1, draft.puzzle)
-  claim if has_room(draft.puzzle) { result is some(choice) and choice.moves.size > 0 }
   claim if result is some(choice) { choice.is_new(draft) and choice.is_for(all, draft.puzzle) }
   claim result is not none or are_ruled_out(draft.homes, none, draft.puzzle)
   claim never panics
@@ -243,7 +220,6 @@ fn next_choice(draft: Draft, all: [Kind], least: Cost, edit steps_left: Int) -> 
     invariant are_floors(floors, all[..index], puzzle, homes)
     invariant bytes == puzzle.unpadded_bytes(homes) + floors.sum()
     invariant -1 <= steps_left <= old steps_left
-      and old steps_left - steps_left <= index * homes.size
     invariant if hardest is some(other) {
       steps_left < old steps_left
         and other.kind < index
@@ -259,7 +235,6 @@ fn next_choice(draft: Draft, all: [Kind], least: Cost, edit steps_left: Int) -> 
       continue
     }
 
-    proof new_buffer_is_a_move(kind.next_member(), draft.buffer_count, puzzle, homes)
     tries = draft.buffer_count + 1 - kind.first_allowed_buffer(draft.homes)
     steps_left = max(steps_left - tries, -1)
     outlook = outlook_for(draft, kind, index) else {
@@ -284,7 +259,6 @@ fn next_choice(draft: Draft, all: [Kind], least: Cost, edit steps_left: Int) -> 
   chosen = hardest else panic("an unfinished draft has an unplaced item")
   kind = all[chosen.kind]
   proof kinds.next_is_next(kind, puzzle, homes)
-  proof new_buffer_is_a_move(kind.next_member(), draft.buffer_count, puzzle, homes)
   moves =
     moves_for(draft, kind, Cost { ..least, bytes: bytes - chosen.own_bytes }, proof_only(floors))
   Choice {

@@ -66,7 +66,8 @@ test "among divisions that fetch as few bytes, the one with the fewest bindings 
 }
 
 test "a search that's cut short says so" {
-  expect divided(nested_items(), [1, 1, 1], roomy, 2) fails :out_of_steps(2)
+  expect divided(nested_items(), [1, 1, 1], roomy, 2)
+    == Division { groups: [[0, 1, 2]], is_optimal: false }
 }
 
 test "too many bytes for the buffers are refused without a search" {

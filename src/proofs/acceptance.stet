@@ -1,11 +1,11 @@
 // Why a mesh that isn't huge, and whose device has room for it, gets a plan.
 
 import ../alternatives { Alternative, Place }
+import ../first_fit
 import ../inputs { Attribute, Limits, Mesh, Pass }
 import ../layout { rounded }
 import ../puzzle { Item, Puzzle, costs_fit }
 import ../refusals { lone_stride, strictest }
-import ../search
 import ./sums
 import ./verdicts { is_puzzle_for }
 
@@ -66,7 +66,7 @@ proof fn reads_by_index(pass: Pass, mesh: Mesh, reads: fn(Int) -> Bool) {
 
 proof fn puzzle_has_room(puzzle: Puzzle, mesh: Mesh, passes: [Pass], limits: Limits) {
   require is_puzzle_for(puzzle, mesh, passes, limits), refusals.has_room(mesh, passes, limits)
-  claim search.has_room(puzzle)
+  claim first_fit.has_room(puzzle)
 
   prove every index, attribute in mesh.attributes {
     rounded(puzzle.size_of(index), max(puzzle.alignment_of(index), limits.stride_alignment))
@@ -118,7 +118,7 @@ proof fn something_fits(mesh: Mesh, passes: [Pass], limits: Limits) {
 pub proof fn room_is_enough(puzzle: Puzzle, mesh: Mesh, passes: [Pass], limits: Limits) {
   require is_puzzle_for(puzzle, mesh, passes, limits)
   claim if refusals.has_room(mesh, passes, limits) {
-    search.has_room(puzzle) and not alternatives.none_fits(mesh, passes, limits)
+    first_fit.has_room(puzzle) and not alternatives.none_fits(mesh, passes, limits)
   } by {
     puzzle_has_room(puzzle, mesh, passes, limits)
     something_fits(mesh, passes, limits)

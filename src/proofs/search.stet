@@ -165,3 +165,13 @@ proof fn groups_keep_the_record(all: [List<Size>], best: Found, puzzle: Puzzle) 
   prove groups.bytes(all, puzzle) <= best.cost.bytes
   prove groups.total_bindings(all, puzzle) == best.cost.bindings
 }
+
+proof fn something_is_unplaced(draft: Draft, all: [Kind]) {
+  require kinds.track(all, draft.puzzle, draft.homes),
+    any kind in all { kind.placed_count < kind.members.size }
+  claim draft.buffer_count <= draft.history.size < draft.puzzle.items.size
+
+  if all.first_where(kind => kind.placed_count < kind.members.size) is some(kind) {
+    count_with(draft.homes, kind.members[kind.placed_count], 0, home => home != homeless)
+  }
+}

@@ -1,6 +1,7 @@
 // Why the search's verdicts on a puzzle are true of the mesh that the puzzle was made from.
 
 import ../alternatives { Alternative, is_read }
+import ../first_fit
 import ../groups
 import ../inputs { Attribute, Limits, Mesh, Pass }
 import ../layout
@@ -196,6 +197,21 @@ pub proof fn no_alternative_fits(puzzle: Puzzle, mesh: Mesh, passes: [Pass], lim
     if other.fits(mesh, passes, limits) { as_rival(other, puzzle).is_legal(puzzle) }
   } by {
     alternative_is_a_rival(other, puzzle, mesh, passes, limits)
+  }
+}
+
+pub proof fn one_buffer_is_enough(puzzle: Puzzle, mesh: Mesh, passes: [Pass], limits: Limits) {
+  require is_puzzle_for(puzzle, mesh, passes, limits)
+  claim if alternatives.one_buffer_fits(mesh, passes, limits) { first_fit.fits_one_buffer(puzzle) }
+
+  prove every other: Alternative {
+    if other.fits(mesh, passes, limits) and (every place in other.places { place.buffer == 0 }) {
+      first_fit.fits_one_buffer(puzzle)
+    }
+  } by {
+    alternative_is_a_rival(other, puzzle, mesh, passes, limits)
+    prove every home in as_rival(other, puzzle).homes { home <= 0 }
+    unfold first_fit.fits_one_buffer(puzzle)
   }
 }
 

@@ -1,31 +1,12 @@
-// Why the search finds a division without backing up, if each item could have its own buffer.
+// Why no item is left out, if each could have its own buffer or all could share one.
 
-part of search
+part of first_fit
 
-spec fn Search.can_finish(self) -> Bool {
-  puzzle = @draft.puzzle
-  has_room(puzzle)
-    and @steps_left >= steps_to_place(puzzle.items.size - @draft.history.size, puzzle)
-}
+proof fn a_buffer_is_spare(draft: Draft, member: Int) {
+  require 0 <= member < draft.homes.size, draft.homes[member] == homeless
+  claim draft.buffer_count < draft.homes.size
 
-// Whether a new choice has a move, and there are steps enough for the items after it.
-spec fn Search.will_go_on(self, choice: Choice) -> Bool {
-  puzzle = @draft.puzzle
-  has_room(puzzle)
-    and choice.tried == 0
-    and choice.moves.size > 0
-    and @steps_left >= 0
-    and @steps_left >= steps_to_place(puzzle.items.size - @draft.history.size - 1, puzzle)
-}
-
-proof fn something_is_unplaced(draft: Draft, all: [Kind]) {
-  require kinds.track(all, draft.puzzle, draft.homes),
-    any kind in all { kind.placed_count < kind.members.size }
-  claim draft.buffer_count <= draft.history.size < draft.puzzle.items.size
-
-  if all.first_where(kind => kind.placed_count < kind.members.size) is some(kind) {
-    count_with(draft.homes, kind.members[kind.placed_count], 0, home => home != homeless)
-  }
+  count_with(draft.homes, member, 0, home => home != homeless)
 }
 
 // A pass binds a buffer only for an item that it reads.
@@ -49,10 +30,10 @@ proof fn bindings_are_few(puzzle: Puzzle, homes: [Int], pass: Int) {
   )
 }
 
-proof fn new_buffer_is_a_move(member: Int, count: Int, puzzle: Puzzle, homes: [Int]) {
+proof fn new_buffer_has_room(member: Int, count: Int, puzzle: Puzzle, homes: [Int]) {
   require puzzle.allows(homes), uses_buffers(homes, count), 0 <= count < homes.size
   require puzzle.is_read(member), homes[member] == homeless
-  claim if has_room(puzzle) { is_move(count, member, puzzle, homes) }
+  claim if has_room(puzzle) { can_take(count, member, puzzle, homes) }
 
   if has_room(puzzle) {
     after = homes.with_item_at(member, count)
@@ -71,5 +52,24 @@ proof fn new_buffer_is_a_move(member: Int, count: Int, puzzle: Puzzle, homes: [I
     } by {
       bindings_are_few(puzzle, after, pass)
     }
+  }
+}
+
+proof fn first_buffer_has_room(member: Int, puzzle: Puzzle, homes: [Int]) {
+  require puzzle.allows(homes), puzzle.is_read(member)
+  claim if fits_one_buffer(puzzle) and (every home in homes { home <= 0 }) {
+    can_take(0, member, puzzle, homes)
+  }
+
+  unfold fits_one_buffer(puzzle)
+  after = homes.with_item_at(member, 0)
+  prove every rival: Rival {
+    if rival.is_legal(puzzle)
+        and (every home in rival.homes { home <= 0 })
+        and (every home in homes { home <= 0 }) {
+      puzzle.allows(after)
+    }
+  } by {
+    rivals.part_is_allowed(rival, puzzle, after)
   }
 }
