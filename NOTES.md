@@ -19,7 +19,7 @@
 - Attributes that no pass reads, and vertices that no triangle uses, aren't stored.
 - All buffers hold the same vertices, in the order that the triangles first use them. A pass refers to the first of those that look the same to it.
 - Triangles keep their order and winding, and one that merging collapses is kept.
-- Padding bytes are zero. Within a buffer, attributes go in order of alignment, strictest first, and then in the mesh's order.
+- Padding bytes are zero. Within a buffer, attributes go in order of alignment, strictest first, and then in the mesh's order. An alignment below the device's `offset_alignment` counts as that.
 - The layout depends on a mesh's vertex counts, so two meshes with the same attributes and passes may get different ones.
 - A pass may read nothing, name an attribute twice, or share another pass's name. One with 0 `draws` gets bindings within the limits, but its bytes don't count.
 - Alignments have to be powers of two, and an attribute's size a positive multiple of its alignment. Attributes need distinct names, and a mesh with vertices needs at least one.

@@ -272,6 +272,12 @@ test "every plan keeps the bytes, merges just the equal vertices and fits the de
       == expected.map(values => expected.find(values))
     expect pass.vertex_count == Set.of(expected).size
 
+    // A draw fetches a stride, for each of its vertices, from every buffer that has what it reads.
+    needed = planned.buffers.filter(
+      buffer => buffer.fields.any(field => passes[at].reads.has(names[field.attribute]))
+    )
+    expect pass.fetched_bytes() == Set.of(expected).size * needed.sum(buffer => buffer.stride)
+
     // A pass refers to the first of the stored vertices that look the same to it.
     stored = planned.sources.map(source => original(passes[at], mesh, source))
     expect pass.triangles.map(index => some(Int(index)))
@@ -280,7 +286,20 @@ test "every plan keeps the bytes, merges just the equal vertices and fits the de
 
   for buffer in planned.buffers {
     expect buffer.bytes == plain_bytes(buffer, planned.sources, mesh)
+
+    // The strictest alignment on this device comes first, and then the mesh's order.
+    expect buffer.fields == buffer.fields.sorted_by(field => field.offset)
+    expect buffer.fields == buffer.fields.sorted_by(
+      field => (
+        -Int(max(mesh.attributes[field.attribute].alignment, limits.offset_alignment)),
+        field.attribute,
+      )
+    )
   }
+
+  // An attribute is stored once if some pass reads it, and otherwise not at all.
+  kept = planned.buffers.flat_map(buffer => buffer.fields.map(field => names[field.attribute]))
+  expect kept.sorted() == names.filter(name => passes.any(pass => pass.reads.has(name)))
 }
 
 test "a plan whose costs an Int can't count is refused" {
