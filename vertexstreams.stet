@@ -28,7 +28,7 @@ pub type Binding = outputs.Binding
 pub type Field = layout.Field
 pub type Problem = problem.Problem
 
-// This is roughly a tenth of a second of searching.
+// This is roughly 0.2 s of searching for eight passes. A step takes longer with more of them.
 pub const default_max_steps = 10_000_000
 
 // Packs a mesh into the buffers from which its passes fetch the fewest bytes, and gives each pass
