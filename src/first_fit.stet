@@ -24,7 +24,6 @@ pub fn place_all(puzzle: Puzzle) -> Draft? {
   var draft = Draft.new(copy puzzle)
   order = puzzle.items.sorted_indexes((a, b) => a.footprint.size > b.footprint.size)
   for done, member in order {
-    invariant draft.puzzle == puzzle
     invariant every at, each in order {
       (draft.homes[each] != homeless) == (at < done and puzzle.is_read(each))
     }

@@ -183,7 +183,6 @@ fn split_by_sorting(before: [u32], values: [u8], size: u32) -> List<u32> {
   order = keys.sorted_indexes((a, b) => a < b)
   var leaders = List.filled_by(before.size, vertex => u32(vertex))
   for at, vertex in order {
-    invariant leaders.size == before.size
     invariant every later in at..order.size { leaders[order[later]] == order[later] }
     invariant every each, leader in leaders {
       leader <= each and leaders[leader] == leader and keys[leader] == keys[each]

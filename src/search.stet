@@ -114,7 +114,6 @@ fn Search.explore(edit self, max_detours: Int) -> Bool {
   var path = List<Choice>(), detours = 0, is_complete = true
   if @advance() is some(first) { path.push(first) }
   while not path.is_empty() {
-    invariant @draft.puzzle == puzzle
     invariant is_path(path, puzzle, @draft.homes, @draft.history)
     invariant every each in path { each.is_for(@kinds, puzzle) }
     invariant if is_complete { are_settled(path, @record(), puzzle) }
@@ -122,7 +121,6 @@ fn Search.explore(edit self, max_detours: Int) -> Bool {
       are_ruled_out(@draft.homes, @record(), puzzle)
     }
 
-    invariant if old @best is not none { @best is not none }
     invariant detours == path.count(each => each.tried > 1)
     invariant (is_complete and path.size == 0) or @steps_left < old @steps_left
     decreases (@steps_left + 1, path.size, moves_left(path))
@@ -187,7 +185,6 @@ fn Search.advance(edit self) -> Choice? {
     return none
   }
 
-  proof something_is_unplaced(@draft, @kinds)
   var steps_left = @steps_left
   choice = next_choice(@draft, @kinds, cost, edit steps_left)
   @steps_left = steps_left
@@ -230,10 +227,7 @@ fn next_choice(draft: Draft, all: [Kind], least: Cost, edit steps_left: Int) -> 
     }
 
     count = kind.unplaced_count()
-    if count == 0 {
-      proof floors_skip_a_kind(floors, all, index, puzzle, homes)
-      continue
-    }
+    if count == 0 { continue }
 
     tries = draft.buffer_count + 1 - kind.first_allowed_buffer(draft.homes)
     steps_left = max(steps_left - tries, -1)

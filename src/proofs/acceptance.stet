@@ -51,7 +51,6 @@ proof fn lone_stride_holds(attribute: Attribute, limits: Limits) {
   layout.weaker_alignment_holds(stride, step, limits.offset_alignment)
   layout.weaker_alignment_holds(stride, step, limits.stride_alignment)
   layout.next_multiple_is_least(attribute.size, own, size, stride)
-  layout.rounding_gives_next_multiple(size, step)
 }
 
 spec fn is_read_by(pass: Pass, index: Int, mesh: Mesh) -> Bool {

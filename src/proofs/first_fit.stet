@@ -5,8 +5,6 @@ part of first_fit
 proof fn a_buffer_is_spare(draft: Draft, member: Int) {
   require 0 <= member < draft.homes.size, draft.homes[member] == homeless
   claim draft.buffer_count < draft.homes.size
-
-  count_with(draft.homes, member, 0, home => home != homeless)
 }
 
 // A pass binds a buffer only for an item that it reads.
@@ -37,7 +35,6 @@ proof fn new_buffer_has_room(member: Int, count: Int, puzzle: Puzzle, homes: [In
 
   if has_room(puzzle) {
     after = homes.with_item_at(member, count)
-    unfold has_room(puzzle)
     totals.unused_buffer_is_empty(puzzle, homes, count)
     totals.step_changes_buffer(puzzle, homes, after, member, count)
     prove puzzle.stride(after, count) <= puzzle.limits.max_stride
@@ -61,7 +58,6 @@ proof fn first_buffer_has_room(member: Int, puzzle: Puzzle, homes: [Int]) {
     can_take(0, member, puzzle, homes)
   }
 
-  unfold fits_one_buffer(puzzle)
   after = homes.with_item_at(member, 0)
   prove every rival: Rival {
     if rival.is_legal(puzzle)

@@ -58,14 +58,6 @@ spec fn with_floor(floors: [Int], kind: Kind, floor: Int) -> [Int] {
     .map(member => if is_waiting(member, kind) { floor } else { floors.get(member) else 0 })
 }
 
-proof fn floors_skip_a_kind(floors: [Int], all: [Kind], index: Int, puzzle: Puzzle, homes: [Int]) {
-  require kinds.track(all, puzzle, homes),
-    0 <= index < all.size,
-    are_floors(floors, all[..index], puzzle, homes)
-  require all[index].placed_count == all[index].members.size
-  claim are_floors(floors, all[..index + 1], puzzle, homes)
-}
-
 proof fn floors_gain_a_kind(
   floors: [Int],
   all: [Kind],
@@ -202,7 +194,6 @@ proof fn item_pays_its_part(
     <= totals.share(puzzle, rival.homes, member)
 
   if after[member] != homeless {
-    rivals.buffer_only_grows(rival, puzzle, after, after[member])
     sums.product_grows(
       puzzle.size_of(member),
       puzzle.weight(after, after[member]),

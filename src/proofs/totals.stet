@@ -57,8 +57,6 @@ pub proof fn step_leaves_buffer(
     puzzle.binds(before, other, pass) == puzzle.binds(after, other, pass)
   }
 
-  prove puzzle.weight(before, other) == puzzle.weight(after, other)
-
   prove every pass in 0..puzzle.weights.size {
     puzzle.read_count(before, other, pass) == puzzle.read_count(after, other, pass)
   } by {

@@ -210,8 +210,6 @@ pub proof fn one_buffer_is_enough(puzzle: Puzzle, mesh: Mesh, passes: [Pass], li
     }
   } by {
     alternative_is_a_rival(other, puzzle, mesh, passes, limits)
-    prove every home in as_rival(other, puzzle).homes { home <= 0 }
-    unfold first_fit.fits_one_buffer(puzzle)
   }
 }
 
