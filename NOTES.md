@@ -5,7 +5,7 @@
 - **May an attribute be stored twice?** The spec says that attributes are divided among buffers, so each is in one buffer. A second copy of the positions could save fetches on a device that binds very few buffers, but would cost memory.
 - **How are fetched bytes counted?** Each time a pass is drawn, it fetches the whole stride of each buffer that it binds, once for each distinct vertex in its triangle list. Cache lines and vertex cache misses aren't modeled.
 - **Should a plan's size have a limit?** There's none, so a device whose `stride_alignment` is 2^31 can make a 12 MB mesh ask for petabytes, and the caller's program then stops for lack of memory. No real device is like that, but limits that come from an untrusted file could be. A `max_bytes` option would refuse such a plan.
-- **Is a stopped search's layout good enough?** The spec asks for few bytes, and not the fewest. From about 30 attributes, the search may stop with a layout that isn't the best, and only `is_optimal` tells the caller. Moving one attribute at a time afterward would repair the worst cases, where the plain layout is returned, but gains under 1% at 32 attributes and 8 passes.
+- **Is a stopped search's layout good enough?** The spec asks for few bytes, and not the fewest. With some 30 attributes, or very many passes, the search may stop with a layout that isn't the best, and only `is_optimal` tells the caller. Moving one attribute at a time afterward would repair the worst cases, where the plain layout is returned, but gains under 1% at 32 attributes and 8 passes.
 
 ## Rules that must always hold
 1. Every pass sees exactly my original attribute bytes at every triangle corner.

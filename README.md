@@ -57,7 +57,7 @@ These times are from [test/large.stet](test/large.stet), on one core.
 | 16 attributes, read at random by 6 passes | 2 ms | finished |
 | 32 attributes, read at random by 8 passes | 0.15 s | stopped |
 
-A step takes longer the more passes there are. With 16 to 32 attributes, the default `max_steps` can take 2 s for 100 passes, and 20 s for 1000. So give passes that read the same attributes as one, with the sum of their `draws`.
+A step takes longer the more passes there are. With 16 to 32 attributes, the default `max_steps` can take 2 s for 100 passes, and 20 s for 1000. If several passes read the same attributes, it's quicker to plan them as one, with the sum of their `draws`.
 
 ## What's proved
 These are the claims on [`plan`](vertexstreams.stet), and they hold for every input. None of them holds because `plan` tests its own answer.
@@ -85,7 +85,7 @@ These are the claims on [`plan`](vertexstreams.stet), and they hold for every in
 ## What's only tested
 - That a layout is found when the attributes need several buffers but can't have one each. That's tested on drawn cases of up to 40 attributes that fit loosely, and of up to seven that may fit tightly.
 - That the search finishes, so that `is_optimal` is true. That's tested on drawn cases of up to seven attributes.
-- How good a layout is when the steps run out. [test/quality.stet](test/quality.stet) plans 30 drawn cases of 32 attributes, 8 passes and 4 bindings, and compares each with a layout from simulated annealing. The planner's layouts fetch 4.2% more bytes on average, and 9.2% more at worst. The test fails above 4.5% or 10%. Those aren't bounds: another draw of such cases had one at 16%. With 128 attributes and 64 passes, about one search in ten finds nothing better than the plain layout, which then fetches some 60% more than annealing's.
+- How good a layout is when the steps run out. [test/quality.stet](test/quality.stet) plans 30 drawn cases of 32 attributes, 8 passes and 4 bindings, and compares each with a layout from simulated annealing. The planner's layouts fetch 4.2% more bytes on average, and 9.2% more at worst. The test fails above 4.5% or 10%. Those aren't bounds: another draw of such cases had one at 16%. With 128 attributes, and 64 passes that each read about ten, one search in ten found nothing better than the plain layout, which fetched 45% to 65% more than annealing's.
 - That merging stays quick on a mesh whose values were picked to collide in its hash table. It sorts them instead.
 - Which reason is given for malformed input.
 - That padding is zeros, that an attribute is stored only once and only if it's read, the order of a buffer's fields, and that a pass refers to the first of the stored vertices that look the same to it.
