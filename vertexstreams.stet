@@ -83,7 +83,10 @@ pub fn plan(mesh: Mesh, passes: [Pass], limits: Limits, max_steps: Size = defaul
     fail reason
   }
 
-  planned = assemble.build_plan(mesh, passes, reads, limits, merged, division, proof_only(puzzle))
+  outline =
+    assemble.outline_of(division, mesh, proof_only(passes), reads, limits, proof_only(puzzle))
+  planned =
+    assemble.build_plan(outline, mesh, passes, proof_only(reads), proof_only(limits), merged)
   prove if planned.is_optimal { alternatives.none_is_better(planned, mesh, passes, limits) } by {
     verdicts.no_alternative_is_better(planned, division.groups, puzzle, mesh, passes, limits)
   }

@@ -2,9 +2,9 @@
 
 import ./groups
 import ./inputs { Limits, Mesh, Pass }
-import ./layout { Field }
+import ./layout { Field, Layout }
 import ./merge
-import ./numbering { Merged }
+import ./numbering { Merged, TriangleList }
 import ./outputs { Binding, Buffer, PassPlan, Plan }
 import ./pack
 import ./problem { Problem }
@@ -14,31 +14,88 @@ import ./puzzle { Puzzle }
 import ./rules
 import ./search { Division }
 
-pub fn build_plan(
+// A plan before its buffers are filled, which is enough to tell what it would cost.
+pub data Outline {
+  layouts: List<Layout>,          // One for each buffer.
+  bindings: List<List<Binding>>,  // Each pass's.
+  is_optimal: Bool,
+}
+
+// Whether each pass can bind what it reads. This leaves out the limit on a mesh's buffers.
+pub spec fn Outline.serves(self, reads: [List<Size>], mesh: Mesh, limits: Limits) -> Bool {
+  @bindings.size == reads.size
+    and (every each in @layouts { is_sound(each, mesh, limits) })
+    and every at, bindings in @bindings {
+      bindings.size <= limits.max_bindings and bind_all(bindings, reads[at], @layouts)
+    }
+}
+
+pub fn outline_of(
+  division: Division,
   mesh: Mesh,
-  passes: [Pass],
+  passes: ProofOnly<List<Pass>>,
   reads: [List<Size>],
   limits: Limits,
-  take merged: Merged,
-  division: Division,
   puzzle: ProofOnly<Puzzle>,
+) -> Outline {
+  proved require mesh.is_well_formed() and limits.is_well_formed() and reads.size == passes.size
+  proved require every at, pass in passes { inputs.lists_reads(reads[at], pass, mesh.attributes) }
+  proved require is_puzzle_for(puzzle, mesh, passes, limits)
+    and groups.keep_to_limits(division.groups, puzzle)
+  claim result.serves(reads, mesh, limits)
+  claim result.layouts.size == division.groups.size and result.is_optimal == division.is_optimal
+  claim every at, bindings in result.bindings {
+    bindings.size == groups.bindings(division.groups, puzzle, at)
+      and bindings.sum(binding => binding.stride) <= groups.fetched(division.groups, puzzle, at)
+  }
+
+  claim never panics
+  claim terminates
+
+  var layouts = List<Layout>()
+  for index, group in division.groups {
+    invariant layouts.size == index
+    invariant every done, each in layouts { is_built_from(each, division.groups[done], puzzle) }
+    invariant every each in layouts { is_sound(each, mesh, limits) }
+
+    proof stride_holds_group(group, puzzle, mesh, passes, limits)
+    layouts.push(layout.arrange(group, mesh.attributes, limits))
+  }
+
+  var bindings = List<List<Binding>>()
+  for at, set in reads {
+    invariant bindings.size == at and every done, each in bindings {
+      each.size == groups.bindings(division.groups, puzzle, done)
+        and each.sum(binding => binding.stride) <= groups.fetched(division.groups, puzzle, done)
+        and bind_all(each, reads[done], layouts)
+    }
+
+    proof buffers_match_groups(layouts, division.groups, set, puzzle, at)
+    bindings.push(bind(set, layouts))
+  }
+
+  Outline { layouts, bindings, is_optimal: division.is_optimal }
+}
+
+// Fills an outline's buffers.
+pub fn build_plan(
+  outline: Outline,
+  mesh: Mesh,
+  passes: [Pass],
+  reads: ProofOnly<List<List<Size>>>,
+  limits: ProofOnly<Limits>,
+  take merged: Merged,
 ) -> Plan fails Problem {
   proved require mesh.is_well_formed() and limits.is_well_formed()
   proved require reads.size == passes.size and merged.stands_for(mesh, reads)
   proved require every at, pass in passes { inputs.lists_reads(reads[at], pass, mesh.attributes) }
-  proved require is_puzzle_for(puzzle, mesh, passes, limits)
-    and groups.keep_to_limits(division.groups, puzzle)
-  proved require every at, list in merged.lists {
-    puzzle.weight_of(at) == Int(passes[at].draws) * list.vertex_count
-  }
-
-  claim if succeeds {
-    verdicts.costs_no_more(result, division.groups, puzzle, passes)
-      and result.is_optimal == division.is_optimal
-  }
-
+  proved require outline.serves(reads, mesh, limits)
+  claim if succeeds { follows(result, outline, old merged) }
   claim succeeds or (fails :too_many_bytes and mesh.vertex_count > 1 << 31)
-  claim if succeeds { rules.fits_device(result, mesh, limits) }
+  claim if succeeds {
+    rules.fits_device(result, mesh, Limits { ..limits, max_buffers: none })
+  }
+
   claim if succeeds { rules.stores_its_sources(result, mesh, passes) }
   claim if succeeds {
     result.passes.size == passes.size and every at, planned in result.passes {
@@ -51,40 +108,31 @@ pub fn build_plan(
 
   Merged { sources, lists } = take merged
   var buffers = List<Buffer>()
-  for index, group in division.groups {
-    invariant buffers.size == index
-    invariant every done, buffer in buffers { is_built_from(buffer, division.groups[done], puzzle) }
-    invariant every buffer in buffers {
-      rules.is_legal(buffer.stride, buffer.fields, mesh, limits)
-        and is_packed(buffer, sources, mesh)
-    }
+  for index, arranged in outline.layouts {
+    invariant have_layouts(buffers, outline.layouts[..index])
+    invariant every buffer in buffers { is_packed(buffer, sources, mesh) }
 
-    proof stride_holds_group(group, puzzle, mesh, passes, limits)
-    buffers.push(
-      build_buffer(group, mesh, sources, limits, proof_only(groups.stride(group, puzzle)))
-    )
+    if sources.size.checked_mul(arranged.stride) is none { fail :too_many_bytes }
+    bytes = pack.interleave(mesh.attributes, arranged, sources)
+    buffers.push(Buffer { stride: arranged.stride, fields: arranged.fields, bytes })
   }
 
   var plans = List<PassPlan>()
   for at, list in take lists {
     invariant plans.size == at and every done, planned in plans {
-      puzzle.weight_of(done) == Int(passes[done].draws) * planned.vertex_count
-        and planned.bindings.size == groups.bindings(division.groups, puzzle, done)
-        and planned.bindings.sum(binding => binding.stride)
-          <= groups.fetched(division.groups, puzzle, done)
+      draws_from(planned, outline.bindings[done], (old merged).lists[done])
     }
 
-    proof buffers_match_groups(buffers, division.groups, reads[at], puzzle, at)
     planned = PassPlan {
       name: passes[at].name,
-      bindings: bind(reads[at], buffers),
+      bindings: outline.bindings[at],
       triangles: list.indexes,
       vertex_count: list.vertex_count,
     }
 
     prove rules.can_be_bound(planned.bindings, mesh, limits)
     prove rules.binds_its_reads(planned, passes[at], mesh)
-    proof bindings_lead_to_originals(planned, reads[at], buffers, sources, mesh)
+    proof bindings_lead_to_originals(planned, reads[at], buffers, outline.layouts, sources, mesh)
     proof merges_just_equals(planned, passes[at], reads[at], sources, mesh)
     prove rules.draws_the_mesh(planned, passes[at], buffers, sources, mesh)
     plans.push(planned)
@@ -92,38 +140,45 @@ pub fn build_plan(
 
   prove every buffer in buffers { rules.copies_sources(buffer, sources, mesh) }
   proof sources_look_different(sources, passes, reads, mesh)
-  Plan { buffers, passes: plans, sources, is_optimal: division.is_optimal }
+  Plan { buffers, passes: plans, sources, is_optimal: outline.is_optimal }
 }
 
-// The group is known to fit in a stride of `room`.
-fn build_buffer(
-  group: [Size],
-  mesh: Mesh,
-  sources: [u32],
-  limits: Limits,
-  room: ProofOnly<Int>,
-) -> Buffer fails Problem {
-  proved require mesh.is_well_formed() and limits.is_well_formed()
-  proved require every index in group { index < mesh.attributes.size }
-  proved require layout.can_hold(room, group, mesh.attributes, limits) and room <= limits.max_stride
-  proved require every source in sources { source < mesh.vertex_count }
-  claim succeeds or (fails :too_many_bytes and sources.size > 1 << 31)
-  claim if succeeds { rules.is_legal(result.stride, result.fields, mesh, limits) }
-  claim if succeeds { is_packed(result, sources, mesh) }
-  claim if succeeds {
-    result.stride <= room and layout.has_just(result.fields, group)
+// Whether a plan has the outline's layouts and bindings, and the merged vertices and triangles.
+pub spec fn follows(plan: Plan, outline: Outline, merged: Merged) -> Bool {
+  plan.is_optimal == outline.is_optimal
+    and plan.sources == merged.sources
+    and have_layouts(plan.buffers, outline.layouts)
+    and plan.passes.size == outline.bindings.size == merged.lists.size
+    and every at, planned in plan.passes {
+      draws_from(planned, outline.bindings[at], merged.lists[at])
+    }
+}
+
+spec fn have_layouts(buffers: [Buffer], layouts: [Layout]) -> Bool {
+  buffers.size == layouts.size and every index, buffer in buffers {
+    buffer.stride == layouts[index].stride and buffer.fields == layouts[index].fields
   }
-
-  claim never panics
-  claim terminates
-
-  arranged = layout.arrange(group, mesh.attributes, limits)
-  if sources.size.checked_mul(arranged.stride) is none { fail :too_many_bytes }
-  bytes = pack.interleave(mesh.attributes, arranged, sources)
-  Buffer { stride: arranged.stride, fields: arranged.fields, bytes }
 }
 
-fn bind(reads: [Size], buffers: [Buffer]) -> List<Binding> {
+spec fn draws_from(planned: PassPlan, bindings: [Binding], list: TriangleList) -> Bool {
+  planned.bindings == bindings
+    and planned.triangles == list.indexes
+    and planned.vertex_count == list.vertex_count
+}
+
+spec fn is_sound(arranged: Layout, mesh: Mesh, limits: Limits) -> Bool {
+  rules.is_legal(arranged.stride, arranged.fields, mesh, limits)
+    and layout.are_apart(arranged.stride, arranged.fields, mesh.attributes)
+}
+
+// Whether the bindings have a field for each attribute in `reads`, and for no other.
+spec fn bind_all(bindings: [Binding], reads: [Size], buffers: [Layout]) -> Bool {
+  (every binding in bindings { describes(binding, reads, buffers) }) and every index in reads {
+    any binding in bindings { has_field(binding.fields, index) }
+  }
+}
+
+fn bind(reads: [Size], buffers: [Layout]) -> List<Binding> {
   claim result.size == bound_count(reads, buffers)
   claim result.sum(binding => binding.stride) == bound_strides(reads, buffers)
   claim every binding in result { describes(binding, reads, buffers) }
@@ -152,19 +207,19 @@ spec fn has_field(fields: [Field], index: Int) -> Bool {
   any field in fields { field.attribute == index }
 }
 
-spec fn is_bound(buffer: Buffer, reads: [Size]) -> Bool {
+spec fn is_bound(buffer: Layout, reads: [Size]) -> Bool {
   any field in buffer.fields { reads.has(field.attribute) }
 }
 
-spec fn bound_count(reads: [Size], buffers: [Buffer]) -> Int {
+spec fn bound_count(reads: [Size], buffers: [Layout]) -> Int {
   buffers.sum(buffer => Int(is_bound(buffer, reads)))
 }
 
-spec fn bound_strides(reads: [Size], buffers: [Buffer]) -> Int {
+spec fn bound_strides(reads: [Size], buffers: [Layout]) -> Int {
   buffers.sum(buffer => if is_bound(buffer, reads) { Int(buffer.stride) } else { 0 })
 }
 
-spec fn is_built_from(buffer: Buffer, group: [Size], puzzle: Puzzle) -> Bool {
+spec fn is_built_from(buffer: Layout, group: [Size], puzzle: Puzzle) -> Bool {
   buffer.stride <= groups.stride(group, puzzle) and layout.has_just(buffer.fields, group)
 }
 
@@ -188,7 +243,7 @@ proof fn stride_holds_group(
 }
 
 proof fn buffers_match_groups(
-  buffers: [Buffer],
+  buffers: [Layout],
   all: [List<Size>],
   reads: [Size],
   puzzle: Puzzle,
@@ -225,7 +280,7 @@ spec fn is_packed(buffer: Buffer, sources: [u32], mesh: Mesh) -> Bool {
 }
 
 // Whether a binding has its buffer's stride, and only fields of that buffer that the pass reads.
-spec fn describes(binding: Binding, reads: [Size], buffers: [Buffer]) -> Bool {
+spec fn describes(binding: Binding, reads: [Size], buffers: [Layout]) -> Bool {
   buffer = buffers.get(binding.buffer) else return false
   binding.stride == buffer.stride
     and binding.fields.size > 0
@@ -238,13 +293,15 @@ proof fn bindings_lead_to_originals(
   planned: PassPlan,
   reads: [Size],
   buffers: [Buffer],
+  layouts: [Layout],
   sources: [u32],
   mesh: Mesh,
 ) {
   require mesh.is_well_formed()
   require every index in reads { index < mesh.attributes.size }
   require every buffer in buffers { is_packed(buffer, sources, mesh) }
-  require every binding in planned.bindings { describes(binding, reads, buffers) }
+  require have_layouts(buffers, layouts)
+  require every binding in planned.bindings { describes(binding, reads, layouts) }
   require numbering.keeps_values(planned.triangles, sources, mesh, reads)
   claim rules.sees_original_bytes(planned, buffers, mesh)
 }
