@@ -32,10 +32,27 @@ pub fn merge_vertices(mesh: Mesh, reads: [List<Size>]) -> Merged {
   claim never panics
   claim terminates
 
-  sets = reads + [union(reads)]
-  spec read_by_any = sets[reads.size]
-  leaders = merge.leaders_for_each(mesh, sets)
-  finest = leaders[reads.size]
+  Classes.new(mesh, [copy reads]).merge(mesh, reads)
+}
+
+// Each vertex's leader, for several sets of attributes. Finding those is most of the work of
+// merging, so it's done once for all the lists of passes that will be merged.
+pub data Classes { sets: List<List<Size>>, leaders: List<List<u32>> }
+
+// Prepares for a call of `merge` with each of the lists.
+pub fn Classes.new(mesh: Mesh, lists_of_reads: [List<List<Size>>]) -> Classes {
+  var sets = List<List<Size>>()
+  for reads in lists_of_reads {
+    for set in reads { sets.push_unique(set) }
+    sets.push_unique(union(reads))
+  }
+
+  Classes { leaders: merge.leaders_for_each(mesh, sets), sets }
+}
+
+pub fn Classes.merge(self, mesh: Mesh, reads: [List<Size>]) -> Merged {
+  read_by_any = union(reads)
+  finest = @leaders_for(read_by_any)
   sources = choose_sources(mesh.triangles, finest)
   proof sources_differ(sources, finest, mesh, reads, read_by_any)
 
@@ -43,13 +60,18 @@ pub fn merge_vertices(mesh: Mesh, reads: [List<Size>]) -> Merged {
   for pass, set in reads {
     invariant lists.size == pass
 
-    proof sources_cover_a_subset(sources, finest, leaders[pass], mesh, read_by_any, set)
-    list = renumber(mesh.triangles, sources, leaders[pass])
+    leaders = @leaders_for(set)
+    proof sources_cover_a_subset(sources, finest, leaders, mesh, read_by_any, set)
+    list = renumber(mesh.triangles, sources, leaders)
     prove list.stands_for(sources, mesh, set)
     lists.push(list)
   }
 
   Merged { sources, lists }
+}
+
+fn Classes.leaders_for(self, set: List<Size>) -> [u32] {
+  @leaders[@sets.find(set) else panic("classes are only asked for what they were made for")]
 }
 
 fn union(sets: [List<Size>]) -> List<Size> {
