@@ -6,12 +6,12 @@ import ./src/alternatives
 import ./src/assemble
 import ./src/inputs
 import ./src/layout
-import ./src/numbering { Merged }
+import ./src/numbering
 import ./src/outputs
+import ./src/posing
 import ./src/problem
 import ./src/proofs/acceptance
 import ./src/proofs/verdicts
-import ./src/puzzle { Item, Puzzle }
 import ./src/refusals
 import ./src/rules
 import ./src/search
@@ -72,7 +72,7 @@ pub fn plan(mesh: Mesh, passes: [Pass], limits: Limits, max_steps: Size = defaul
 
   // Merging comes first, since a pass with fewer vertices has less say in the layout.
   merged = numbering.merge_vertices(mesh, reads)
-  puzzle = puzzle_for(mesh, passes, reads, limits, merged) else fail :too_many_bytes
+  puzzle = posing.puzzle_for(mesh, passes, reads, limits, merged) else fail :too_many_bytes
   proof acceptance.room_is_enough(puzzle, mesh, passes, limits)
   proof verdicts.one_buffer_is_enough(puzzle, mesh, passes, limits)
   division = search.divide(puzzle, max_steps) catch reason {
@@ -92,59 +92,4 @@ pub fn plan(mesh: Mesh, passes: [Pass], limits: Limits, max_steps: Size = defaul
   }
 
   planned
-}
-
-// Describes the mesh to the search. Returns none if its costs would be too large to count.
-fn puzzle_for(
-  mesh: Mesh,
-  passes: [Pass],
-  reads: [List<Size>],
-  limits: Limits,
-  merged: Merged,
-) -> Puzzle? {
-  proved require mesh.is_well_formed() and limits.is_well_formed()
-  proved require reads.size == passes.size and merged.stands_for(mesh, reads)
-  proved require every at, pass in passes { inputs.lists_reads(reads[at], pass, mesh.attributes) }
-  claim result is not none or refusals.is_huge(mesh, passes, limits)
-  claim if result is some(puzzle) {
-    verdicts.is_puzzle_for(puzzle, mesh, passes, limits) and every at, list in merged.lists {
-      puzzle.weight_of(at) == Int(passes[at].draws) * list.vertex_count
-    }
-  }
-
-  claim never panics
-  claim terminates
-
-  items = items_of(mesh.attributes, reads, limits)
-  weights =
-    List.filled_by(passes.size, at => u64(passes[at].draws) * u64(merged.lists[at].vertex_count))
-  proof acceptance.costs_fit_unless_huge(items, weights, mesh, passes, limits)
-  Puzzle.new(items, weights, limits)
-}
-
-// Describes each attribute to the search.
-fn items_of(attributes: [Attribute], reads: [List<Size>], limits: Limits) -> List<Item> {
-  proved require limits.is_well_formed() and inputs.have_valid_formats(attributes)
-  claim result.size == attributes.size
-  claim every index, item in result {
-    item.is_well_formed(reads.size, limits)
-      and item.footprint.size == layout.size_on(attributes[index], limits)
-      and item.footprint.alignment == layout.alignment_on(attributes[index], limits)
-      and every pass, set in reads { item.readers.has(pass) == set.has(index) }
-  }
-
-  claim never panics
-  claim terminates
-
-  var items = List<Item>()
-  for index, attribute in attributes {
-    var readers = List<Size>()
-    for pass, set in reads {
-      if set.has(index) { readers.push(pass) }
-    }
-
-    items.push(Item { footprint: layout.footprint(attribute, limits), readers })
-  }
-
-  items
 }
