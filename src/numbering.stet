@@ -74,7 +74,7 @@ fn Classes.leaders_for(self, set: List<Size>) -> [u32] {
   @leaders[@sets.find(set) else panic("classes are only asked for what they were made for")]
 }
 
-fn union(sets: [List<Size>]) -> List<Size> {
+pub fn union(sets: [List<Size>]) -> List<Size> {
   claim is_union(result, sets)
 
   var all = sets.flatten().sorted()
@@ -82,7 +82,7 @@ fn union(sets: [List<Size>]) -> List<Size> {
   all
 }
 
-spec fn is_union(all: [Size], sets: [List<Size>]) -> Bool {
+pub spec fn is_union(all: [Size], sets: [List<Size>]) -> Bool {
   (every set in sets {
     every index in set { all.has(index) }
   })
