@@ -13,6 +13,11 @@ pub type Problem =
   | no_layout_fits
   | out_of_steps(Size)  // A layout may exist, but none was found in this many steps.
 
+  // Only `plan_compact` fails with these.
+  | bad_line_size(Int)
+  | over_budget(Int)  // The smallest budget that would do.
+  | no_layout_found   // A layout may exist, since the search wasn't complete.
+
 Problem is Shown {
   fn text(self) -> Text {
     match self {
@@ -29,6 +34,9 @@ Problem is Shown {
       :no_layout_fits =>
         "the attributes can't fit within the device's limits on buffers and strides"
       :out_of_steps(steps) => "no layout was found in {steps} steps, so try a larger max_steps"
+      :bad_line_size(size) => "the cache line size of {size} isn't a power of two"
+      :over_budget(size) => "the buffers need a budget of at least {size} bytes"
+      :no_layout_found => "no layout was found, but the search had too many passes or too few steps"
     }
   }
 }
