@@ -4,6 +4,8 @@ pub module
 
 import ./src/alternatives
 import ./src/assemble
+import ./src/candidates { Request }
+import ./src/compact
 import ./src/inputs
 import ./src/layout
 import ./src/numbering
@@ -12,6 +14,7 @@ import ./src/posing
 import ./src/problem
 import ./src/proofs/acceptance
 import ./src/proofs/verdicts
+import ./src/proposals
 import ./src/refusals
 import ./src/rules
 import ./src/search
@@ -26,6 +29,9 @@ pub type Buffer = outputs.Buffer
 pub type PassPlan = outputs.PassPlan
 pub type Binding = outputs.Binding
 pub type Field = layout.Field
+pub type CompactPlan = outputs.CompactPlan
+pub type PassSet = outputs.PassSet
+pub type PassPlace = outputs.PassPlace
 pub type Problem = problem.Problem
 
 // This is roughly 0.2 s of searching for eight passes. A step takes longer with more of them.
@@ -92,4 +98,24 @@ pub fn plan(mesh: Mesh, passes: [Pass], limits: Limits, max_steps: Size = defaul
   }
 
   planned
+}
+
+// Divides the passes into sets that each have their own vertices, so that their draws touch the
+// fewest cache lines that `budget` bytes of vertex buffers allow. Each set is what `plan` gives for
+// its passes alone, perhaps with fewer buffers, and `max_steps` limits each of those searches.
+pub fn plan_compact(
+  mesh: Mesh,
+  passes: [Pass],
+  limits: Limits,
+  budget: Int,
+  line_size: Int = 64,
+  max_steps: Size = default_max_steps,
+) -> CompactPlan fails Problem {
+  reads = inputs.check(mesh, passes, limits)
+  if not line_size.is_power_of_two() { fail :bad_line_size(line_size) }
+
+  request = Request { mesh, passes, reads, limits, line_size, max_steps }
+  surveyed = compact.survey(request)
+  chosen = proposals.choose(surveyed.proposals, budget, surveyed.is_complete)
+  compact.build(chosen, surveyed, request)
 }

@@ -33,3 +33,27 @@ pub data Binding {
 pub fn PassPlan.fetched_bytes(self) -> Int {
   @vertex_count * @bindings.sum(binding => binding.stride)
 }
+
+pub data CompactPlan {
+  sets: List<PassSet>,      // In the order of their first pass.
+  passes: List<PassPlace>,  // In the order that the passes were given.
+  size: Int,                // The bytes in all the sets' buffers.
+  total_traffic: Int,       // The sum of each pass's traffic times its draws.
+  is_complete: Bool,        // False if there are over six passes, or some search ran out of steps.
+}
+
+// Passes that share their vertices. Its bindings and triangles refer to its own buffers.
+pub data PassSet {
+  // The indexes of its passes among those that were given, in ascending order.
+  members: List<Size>,
+  buffers: List<Buffer>,
+  passes: List<PassPlan>,  // One for each member.
+  sources: List<u32>,
+}
+
+// Where a pass's plan is, which is `sets[set].passes[index]`.
+pub data PassPlace {
+  set: Size,
+  index: Size,
+  traffic: Int,  // The bytes in the cache lines that one draw touches.
+}
