@@ -1,7 +1,7 @@
 // Times the planner on large inputs, and checks every corner of what it returns.
 
 import random
-import vertexstreams { Attribute, Limits, Mesh, Pass, Plan }
+import vertexstreams { Attribute, Buffer, Limits, Mesh, Pass, PassPlan, Plan }
 
 const device = Limits {
   max_bindings: 3,
@@ -25,6 +25,8 @@ fn main() {
   time_search(attribute_count: 16, pass_count: 6)
   time_search(attribute_count: 32, pass_count: 8)
   time_search(attribute_count: 300, pass_count: 100)
+  time_flat_fighter()
+  time_scattered_fighter()
 }
 
 fn time_grid(title: Str, side: Int, is_indexed: Bool) {
@@ -69,14 +71,79 @@ fn timed_plan(title: Str, mesh: Mesh, passes: [Pass]) -> Plan {
 
   verdict = if plan.is_optimal { "optimal" } else { "best found" }
   Console.print("{title}: {mesh.triangles.size / 3} triangles in {elapsed}, {verdict}")
-  check_corners(plan, mesh)
+  check_corners(plan.passes, plan.buffers, mesh)
   plan
 }
 
-fn check_corners(plan: Plan, mesh: Mesh) {
-  for pass in plan.passes {
+// A flat-shaded mesh has a vertex for each corner, which only the passes with no normal can merge.
+fn time_flat_fighter() {
+  var mesh = grid(224, is_indexed: false)
+  faces = List.filled_by(mesh.vertex_count, vertex => Point { x: vertex / 3, y: 0, chart: 0 })
+  mesh.attributes.push(floats("face", faces, face => [face.x, 1, 0]))
+  mesh.attributes.push(floats("tint", faces, face => [face.x / 5000]))
+  mesh.attributes.push(floats("damage", faces, face => [face.x / 64, face.x % 2]))
+
+  skinned: List<Text> = ["position", "joints", "weights"]
+  passes = [
+    Pass { name: "shadow", reads: skinned, draws: 4 },
+    Pass { name: "outline", reads: skinned + ["normal"] },
+    Pass { name: "cutout", reads: skinned + ["uv"], draws: 2 },
+    Pass { name: "reflection", reads: skinned + ["face", "tint"] },
+    Pass { name: "decals", reads: skinned + ["face", "damage"] },
+    Pass { name: "color", reads: skinned + ["face", "tangent", "uv", "tint"] },
+  ]
+
+  elapsed = time_compact("a flat-shaded fighter", mesh, passes)
+  if elapsed > 2s { fail WrongPlan { reason: "a fighter took over two seconds" } }
+}
+
+// This is the hardest case that we know for its size. Each pass has an attribute to itself, so no
+// two sets merge alike, and each uses about half of the vertices, scattered at random.
+fn time_scattered_fighter() {
+  var rng = random.new(1)
+  count = 300_000
+  attributes = List.filled_by(9, index => {
+    size = 4 + 4 * (index % 4)
+    var bytes = List<u8>()
+    for _ in 0..count {
+      value = rng.below(if index < 6 { 50_000 } else { 2 })
+      for _ in 0..size / 4 { bytes.put_le32(u32(value)) }
+    }
+
+    Attribute { name: "a{index}", size: u32(size), alignment: 4, bytes }
+  })
+
+  passes = List.filled_by(6, index => {
+    Pass { name: "p{index}", reads: ["a{index}", "a{6 + index % 3}", "a{6 + (index + 1) % 3}"] }
+  })
+
+  var triangles = List.filled_by(count, vertex => u32(vertex))
+  rng.shuffle(edit triangles)
+  _ = time_compact(
+    "a scattered fighter",
+    Mesh { vertex_count: u32(count), attributes, triangles },
+    passes,
+  )
+}
+
+fn time_compact(title: Str, mesh: Mesh, passes: [Pass]) -> Duration {
+  budget = 3 * mesh.attributes.sum(attribute => Int(attribute.bytes.size)) / 2
+  start = Clock.monotonic()
+  plan = vertexstreams.plan_compact(mesh, passes, Limits { ..device, max_bindings: 8 }, budget)
+  elapsed = Clock.monotonic() - start
+
+  Console.print("{title}: {mesh.triangles.size / 3} triangles in {elapsed}, {plan.sets.size} sets")
+  if not plan.is_complete { fail WrongPlan { reason: "the search wasn't complete" } }
+  size = plan.sets.sum(set => set.buffers.sum(buffer => Int(buffer.bytes.size)))
+  if size != plan.size or size > budget { fail WrongPlan { reason: "it has the wrong size" } }
+  for set in plan.sets { check_corners(set.passes, set.buffers, mesh) }
+  elapsed
+}
+
+fn check_corners(passes: [PassPlan], buffers: [Buffer], mesh: Mesh) {
+  for pass in passes {
     for binding in pass.bindings {
-      bytes = plan.buffers[binding.buffer].bytes
+      bytes = buffers[binding.buffer].bytes
       for field in binding.fields {
         attribute = mesh.attributes[field.attribute]
         for corner, vertex in mesh.triangles {
