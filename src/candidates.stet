@@ -2,7 +2,7 @@
 
 import ./assemble { Outline }
 import ./inputs { Limits, Mesh, Pass }
-import ./numbering { Classes }
+import ./numbering { Classes, Merged }
 import ./posing
 import ./problem { Problem }
 import ./search
@@ -65,8 +65,7 @@ pub fn for_set(members: [Size], request: Request, classes: Classes) -> Candidate
   runs = merged.lists.map(list => traffic.runs_of(list.indexes, merged.sources.size))
   var list = List<Frozen<Candidate>>()
   for outline in outlines {
-    candidate =
-      price(outline, members, merged.sources.size, runs, request) else fail :too_many_bytes
+    candidate = price(outline, members, merged, runs, request) else fail :too_many_bytes
     list.push(Frozen.of(candidate))
   }
 
@@ -92,10 +91,11 @@ fn buffer_limits(reads: [List<Size>], limits: Limits) -> List<u32?> {
 fn price(
   outline: Outline,
   members: [Size],
-  stored_count: Size,
+  merged: Merged,
   runs: [List<traffic.Run>],
   request: Request,
 ) -> Candidate? {
+  stored_count = merged.sources.size
   var size = 0
   for each in outline.layouts {
     size = try size.checked_add(try stored_count.checked_mul(each.stride))
@@ -103,7 +103,13 @@ fn price(
 
   var traffics = List<Int>(), total_traffic = 0
   for at, pass in members {
-    one_draw = try traffic.of_draw(runs[at], outline.bindings[at], stored_count, request.line_size)
+    one_draw = try traffic.of_draw(
+      runs[at],
+      outline.bindings[at],
+      stored_count,
+      request.line_size,
+      proof_only(merged.lists[at].indexes),
+    )
     all_draws = try one_draw.checked_mul(request.passes[pass].draws)
     total_traffic = try total_traffic.checked_add(all_draws)
     traffics.push(one_draw)

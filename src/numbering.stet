@@ -39,10 +39,32 @@ pub fn merge_vertices(mesh: Mesh, reads: [List<Size>]) -> Merged {
 // merging, so it's done once for all the lists of passes that will be merged.
 pub data Classes { sets: List<List<Size>>, leaders: List<List<u32>> }
 
+pub spec fn Classes.can_merge(self, mesh: Mesh, reads: [List<Size>]) -> Bool {
+  @leaders.size == @sets.size
+    and (every at, set in @sets { merge.are_leaders(@leaders[at], mesh, set) })
+    and have_all(@sets, reads)
+}
+
+spec fn have_all(sets: [List<Size>], reads: [List<Size>]) -> Bool {
+  sets.has(union(reads)) and every set in reads { sets.has(set) }
+}
+
 // Prepares for a call of `merge` with each of the lists.
 pub fn Classes.new(mesh: Mesh, lists_of_reads: [List<List<Size>>]) -> Classes {
+  proved require mesh.is_well_formed()
+  proved require every reads in lists_of_reads {
+    every set in reads { are_attributes(set, mesh) }
+  }
+
+  claim every reads in lists_of_reads { result.can_merge(mesh, reads) }
+  claim never panics
+  claim terminates
+
   var sets = List<List<Size>>()
-  for reads in lists_of_reads {
+  for done, reads in lists_of_reads {
+    invariant every set in sets { are_attributes(set, mesh) }
+    invariant every each in lists_of_reads[..done] { have_all(sets, each) }
+
     for set in reads { sets.push_unique(set) }
     sets.push_unique(union(reads))
   }
@@ -50,7 +72,16 @@ pub fn Classes.new(mesh: Mesh, lists_of_reads: [List<List<Size>>]) -> Classes {
   Classes { leaders: merge.leaders_for_each(mesh, sets), sets }
 }
 
+pub spec fn are_attributes(set: [Size], mesh: Mesh) -> Bool {
+  every index in set { index < mesh.attributes.size }
+}
+
 pub fn Classes.merge(self, mesh: Mesh, reads: [List<Size>]) -> Merged {
+  proved require mesh.is_well_formed() and @can_merge(mesh, reads)
+  claim result.stands_for(mesh, reads)
+  claim never panics
+  claim terminates
+
   read_by_any = union(reads)
   finest = @leaders_for(read_by_any)
   sources = choose_sources(mesh.triangles, finest)

@@ -1,6 +1,6 @@
 fn draw_traffic(triangles: [u32], strides: [Size], line_size: Int) -> Int? {
   bindings = strides.map(stride => Binding { buffer: 0, stride, fields: [] })
-  of_draw(runs_of(triangles, 256), bindings, 256, line_size)
+  of_draw(runs_of(triangles, 256), bindings, 256, line_size, proof_only(copy triangles))
 }
 
 test "used vertices are gathered into runs, whatever their order" {
