@@ -31,7 +31,7 @@ pub fn survey(request: Request) -> Survey fails Problem {
 
   var fitting = List<Proposal>()
   for partition in all {
-    var partial: List<Proposal> = [Proposal {}]
+    var partial: List<Proposal> = [Proposal()]
     for members in partition.sets {
       partial = proposals.extend(partial, layouts[members], request.limits)
     }

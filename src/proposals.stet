@@ -5,11 +5,31 @@ import ./inputs { Limits }
 import ./problem { Problem }
 
 // A layout for each set of one partition.
-pub data Proposal {
-  sets: List<Frozen<Candidate>> = [],
-  total_traffic: Int = 0,
-  size: Int = 0,
-  buffer_count: Int = 0,
+pub type Proposal {
+  pub readonly sets: List<Frozen<Candidate>> = [],
+  pub readonly total_traffic: Int = 0,
+  pub readonly size: Int = 0,
+  pub readonly buffer_count: Int = 0,
+}
+  claim @total_traffic == @sets.sum(set => set.total_traffic)
+  claim @size == @sets.sum(set => set.size)
+  claim @buffer_count == @sets.sum(set => set.outline.layouts.size)
+
+// Returns a proposal that has no sets yet.
+pub fn Proposal.new() -> Proposal { Proposal {} }
+
+pub spec fn Proposal.fits(self, limits: Limits) -> Bool {
+  if limits.max_buffers is some(most) { @buffer_count <= most }
+}
+
+pub spec fn Proposal.extends_one_of(
+  self,
+  proposals: [Proposal],
+  layouts: [Frozen<Candidate>],
+) -> Bool {
+  any shorter in proposals {
+    any candidate in layouts { @sets == shorter.sets + [candidate] }
+  }
 }
 
 // Returns the ways to add one of a set's layouts to one of the proposals, within the device's limit
@@ -17,10 +37,20 @@ pub data Proposal {
 // set.
 pub fn extend(proposals: [Proposal], layouts: [Frozen<Candidate>], limits: Limits) -> List<Proposal>
     fails Problem {
+  claim if succeeds {
+    every each in result {
+      each.fits(limits) and each.extends_one_of(proposals, layouts)
+    }
+  }
+
+  claim succeeds or fails :too_many_bytes
+  claim never panics
+  claim terminates
+
   var kept = List<Proposal>()
   for proposal in proposals {
     for candidate in layouts {
-      buffer_count = proposal.buffer_count + candidate.outline.layouts.size
+      buffer_count = add(proposal.buffer_count, candidate.outline.layouts.size)
       if limits.max_buffers is some(most) and buffer_count > most { continue }
 
       longer = Proposal {
@@ -50,6 +80,25 @@ fn Proposal.is_as_good_as(self, other: Proposal) -> Bool {
 
 // Returns the best proposal within the budget. They all have to fit the device.
 pub fn choose(proposals: [Proposal], budget: Int, is_complete: Bool) -> Proposal fails Problem {
+  claim succeeds == any each in proposals { each.size <= budget }
+  claim if succeeds { proposals.has(result) and result.size <= budget }
+  claim if succeeds {
+    every each in proposals {
+      each.size > budget or result.total_traffic <= each.total_traffic
+    }
+  }
+
+  claim if fails :over_budget(smallest) {
+    (any each in proposals { each.size == smallest })
+      and every each in proposals { smallest <= each.size }
+  }
+
+  claim (fails :no_layout_fits) == (proposals.size == 0 and is_complete)
+  claim (fails :no_layout_found) == (proposals.size == 0 and not is_complete)
+  claim succeeds or fails :over_budget(_) or proposals.size == 0
+  claim never panics
+  claim terminates
+
   smallest = proposals.map(each => each.size).min()
     else fail if is_complete { :no_layout_fits } else { :no_layout_found }
 
