@@ -6,6 +6,7 @@ import ./src/alternatives
 import ./src/assemble
 import ./src/candidates { Request }
 import ./src/compact
+import ./src/compact_rules
 import ./src/inputs
 import ./src/layout
 import ./src/numbering
@@ -111,6 +112,30 @@ pub fn plan_compact(
   line_size: Int = 64,
   max_steps: Size = default_max_steps,
 ) -> CompactPlan fails Problem {
+  claim if succeeds {
+    result.size == compact_rules.size(result) and result.size <= budget
+  }
+
+  claim if succeeds { compact_rules.reports_its_traffic(result, passes, line_size) }
+  claim if succeeds { compact_rules.fits_device(result, mesh, limits) }
+  claim if succeeds { compact_rules.places_each_pass(result, passes) }
+  claim if succeeds {
+    every set in result.sets { compact_rules.is_plan_of_its_members(set, mesh, passes) }
+  }
+
+  claim if succeeds and result.is_complete { passes.size <= 6 }
+
+  // Malformed input is refused for being so, and any other only for one of four reasons.
+  claim (inputs.are_valid(mesh, passes, limits) and line_size.is_power_of_two())
+    == (succeeds
+      or fails :over_budget(_)
+      or fails :no_layout_fits
+      or fails :no_layout_found
+      or fails :too_many_bytes)
+  claim if fails :over_budget(smallest) { smallest > budget }
+  claim never panics
+  claim terminates
+
   reads = inputs.check(mesh, passes, limits)
   if not line_size.is_power_of_two() { fail :bad_line_size(line_size) }
 

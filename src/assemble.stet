@@ -30,6 +30,11 @@ pub spec fn Outline.serves(self, reads: [List<Size>], mesh: Mesh, limits: Limits
     }
 }
 
+// Whether an Int can count the bytes in each buffer.
+pub spec fn Outline.can_count(self, stored_count: Int) -> Bool {
+  every each in @layouts { stored_count * each.stride <= Int.max_value() }
+}
+
 pub fn outline_of(
   division: Division,
   mesh: Mesh,
@@ -92,6 +97,7 @@ pub fn build_plan(
   proved require outline.serves(reads, mesh, limits)
   claim if succeeds { follows(result, outline, old merged) }
   claim succeeds or (fails :too_many_bytes and mesh.vertex_count > 1 << 31)
+  claim if outline.can_count(old merged.sources.size) { succeeds }
   claim if succeeds {
     rules.fits_device(result, mesh, Limits { ..limits, max_buffers: none })
   }

@@ -1,6 +1,7 @@
 // Finds the layouts that one set of passes may have, and prices them without filling a buffer.
 
 import ./assemble { Outline }
+import ./compact_rules
 import ./inputs { Limits, Mesh, Pass }
 import ./numbering { Classes, Merged }
 import ./posing
@@ -19,9 +20,32 @@ pub data Request {
   max_steps: Size,
 }
 
-pub fn Request.passes_of(self, members: [Size]) -> List<Pass> { members.map(pass => @passes[pass]) }
+pub spec fn Request.is_valid(self) -> Bool {
+  @mesh.is_well_formed()
+    and @limits.is_well_formed()
+    and @line_size.is_power_of_two()
+    and @reads.size == @passes.size
+    and every at, pass in @passes { inputs.lists_reads(@reads[at], pass, @mesh.attributes) }
+}
+
+// Whether the members are passes, and the classes are ready to merge for them.
+pub spec fn Request.can_merge(self, members: [Size], classes: Classes) -> Bool {
+  @is_valid()
+    and (every pass in members { pass < @passes.size })
+    and classes.can_merge(@mesh, @reads_of(members))
+}
+
+pub fn Request.passes_of(self, members: [Size]) -> List<Pass> {
+  proved require every pass in members { pass < @passes.size }
+  claim never panics
+
+  members.map(pass => @passes[pass])
+}
 
 pub fn Request.reads_of(self, members: [Size]) -> List<List<Size>> {
+  proved require every pass in members { pass < @reads.size }
+  claim never panics
+
   members.map(pass => @reads[pass])
 }
 
@@ -34,6 +58,39 @@ pub data Candidate {
   total_traffic: Int,
 }
 
+// Whether it's a layout for its members, with the price of the vertices that they would be given.
+pub spec fn Candidate.is_sound(self, request: Request, classes: Classes) -> Bool {
+  request.can_merge(@members, classes)
+    and @outline.serves(request.reads_of(@members), request.mesh, request.limits)
+    and @has_true_price(classes.merge(request.mesh, request.reads_of(@members)), request)
+}
+
+pub spec fn Candidate.has_true_price(self, merged: Merged, request: Request) -> Bool {
+  stored_count = merged.sources.size
+  @outline.can_count(stored_count)
+    and @size == @outline.layouts.sum(each => stored_count * each.stride)
+    and @traffics.size == @outline.bindings.size == merged.lists.size == @members.size
+    and (every at, one_draw in @traffics {
+      one_draw == compact_rules.traffic(
+        merged.lists[at].indexes,
+        @outline.bindings[at],
+        stored_count,
+        request.line_size,
+      )
+    })
+    and @total_traffic == weighed(@traffics, @members, request.passes, @members.size)
+}
+
+// The traffic of all the draws of the first `count` members.
+pub spec fn weighed(traffics: [Int], members: [Size], passes: [Pass], count: Int) -> Int {
+  range_list(0, count)
+    .sum(at => if members.get(at) is some(pass) and traffics.get(at) is some(one_draw) {
+      compact_rules.draws_of(pass, passes) * one_draw
+    } else {
+      0
+    })
+}
+
 pub data Candidates {
   list: List<Frozen<Candidate>>,
   is_complete: Bool,  // False if some search ran out of steps.
@@ -42,6 +99,17 @@ pub data Candidates {
 // Returns the different layouts that `plan` would give these passes alone, with the device's limits
 // or a lower limit on buffers. The one for the device's limits comes first.
 pub fn for_set(members: [Size], request: Request, classes: Classes) -> Candidates fails Problem {
+  proved require request.can_merge(members, classes)
+  claim if succeeds {
+    every candidate in result.list {
+      candidate.members == members and candidate.is_sound(request, classes)
+    }
+  }
+
+  claim succeeds or fails :too_many_bytes
+  claim never panics
+  claim terminates
+
   mesh = request.mesh
   passes = request.passes_of(members)
   reads = request.reads_of(members)
@@ -49,6 +117,8 @@ pub fn for_set(members: [Size], request: Request, classes: Classes) -> Candidate
 
   var outlines = List<Outline>(), is_complete = true
   for max_buffers in buffer_limits(reads, request.limits) {
+    invariant every each in outlines { each.serves(reads, mesh, request.limits) }
+
     limits = Limits { ..request.limits, max_buffers }
     puzzle = posing.puzzle_for(mesh, passes, reads, limits, merged) else fail :too_many_bytes
     division = search.divide(puzzle, request.max_steps) catch reason {
@@ -75,9 +145,15 @@ pub fn for_set(members: [Size], request: Request, classes: Classes) -> Candidate
 // Returns the device's limit on a mesh's buffers, and then each lower one that could change the
 // search. Even a limit that the best layout keeps can change which of two equal ones it finds.
 fn buffer_limits(reads: [List<Size>], limits: Limits) -> List<u32?> {
+  claim never panics
+  claim terminates
+
   // Every buffer holds an attribute that's read, and is bound by some pass.
-  bindable = reads.sum(set => min(set.size, Int(limits.max_bindings)))
-  most = min(numbering.union(reads).size, bindable)
+  read_count = numbering.union(reads).size
+  var most = 0
+  for set in reads {
+    most = min(read_count, most + min(set.size, Int(limits.max_bindings)))
+  }
 
   var found: List<u32?> = [limits.max_buffers]
   for lower in reverse 1..min(most, Int(limits.max_buffers else u32.max_value())) {
@@ -95,6 +171,22 @@ fn price(
   runs: [List<traffic.Run>],
   request: Request,
 ) -> Candidate? {
+  proved require request.is_valid() and every pass in members { pass < request.passes.size }
+  proved require runs.size == outline.bindings.size == merged.lists.size == members.size
+  proved require every at, list in merged.lists {
+    traffic.are_runs_of(runs[at], list.indexes, merged.sources.size)
+      and every index in list.indexes { index < merged.sources.size }
+  }
+
+  claim if result is some(priced) {
+    priced.members == members
+      and priced.outline == outline
+      and priced.has_true_price(merged, request)
+  }
+
+  claim never panics
+  claim terminates
+
   stored_count = merged.sources.size
   var size = 0
   for each in outline.layouts {
@@ -103,6 +195,17 @@ fn price(
 
   var traffics = List<Int>(), total_traffic = 0
   for at, pass in members {
+    invariant traffics.size == at
+      and total_traffic == weighed(traffics, members, request.passes, at)
+    invariant every done, each in traffics {
+      each == compact_rules.traffic(
+        merged.lists[done].indexes,
+        outline.bindings[done],
+        stored_count,
+        request.line_size,
+      )
+    }
+
     one_draw = try traffic.of_draw(
       runs[at],
       outline.bindings[at],

@@ -77,6 +77,7 @@ pub spec fn are_valid(mesh: Mesh, passes: [Pass], limits: Limits) -> Bool {
 pub fn check(mesh: Mesh, passes: [Pass], limits: Limits) -> List<List<Size>> fails Problem {
   claim succeeds == are_valid(mesh, passes, limits)
   claim not (fails :no_layout_fits or fails :too_many_bytes or fails :out_of_steps(_))
+  claim not (fails :no_layout_found or fails :over_budget(_))
   claim if succeeds {
     result.size == passes.size
       and every at, pass in passes { lists_reads(result[at], pass, mesh.attributes) }
