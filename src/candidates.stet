@@ -38,6 +38,7 @@ pub spec fn Request.can_merge(self, members: [Size], classes: Classes) -> Bool {
 pub fn Request.passes_of(self, members: [Size]) -> List<Pass> {
   proved require every pass in members { pass < @passes.size }
   claim never panics
+  claim terminates
 
   members.map(pass => @passes[pass])
 }
@@ -45,6 +46,7 @@ pub fn Request.passes_of(self, members: [Size]) -> List<Pass> {
 pub fn Request.reads_of(self, members: [Size]) -> List<List<Size>> {
   proved require every pass in members { pass < @reads.size }
   claim never panics
+  claim terminates
 
   members.map(pass => @reads[pass])
 }

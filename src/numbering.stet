@@ -107,6 +107,8 @@ fn Classes.leaders_for(self, set: List<Size>) -> [u32] {
 
 pub fn union(sets: [List<Size>]) -> List<Size> {
   claim is_union(result, sets)
+  claim never panics
+  claim terminates
 
   var all = sets.flatten().sorted()
   all.dedup()
