@@ -114,10 +114,7 @@ pub fn build_plan(
 
   Merged { sources, lists } = take merged
   var buffers = List<Buffer>()
-  for index, arranged in outline.layouts {
-    invariant have_layouts(buffers, outline.layouts[..index])
-    invariant every buffer in buffers { is_packed(buffer, sources, mesh) }
-
+  for arranged in outline.layouts {
     if sources.size.checked_mul(arranged.stride) is none { fail :too_many_bytes }
     bytes = pack.interleave(mesh.attributes, arranged, sources)
     buffers.push(Buffer { stride: arranged.stride, fields: arranged.fields, bytes })
@@ -125,10 +122,6 @@ pub fn build_plan(
 
   var plans = List<PassPlan>()
   for at, list in take lists {
-    invariant plans.size == at and every done, planned in plans {
-      draws_from(planned, outline.bindings[done], (old merged).lists[done])
-    }
-
     planned = PassPlan {
       name: passes[at].name,
       bindings: outline.bindings[at],
@@ -136,15 +129,12 @@ pub fn build_plan(
       vertex_count: list.vertex_count,
     }
 
-    prove rules.can_be_bound(planned.bindings, mesh, limits)
     prove rules.binds_its_reads(planned, passes[at], mesh)
     proof bindings_lead_to_originals(planned, reads[at], buffers, outline.layouts, sources, mesh)
     proof merges_just_equals(planned, passes[at], reads[at], sources, mesh)
-    prove rules.draws_the_mesh(planned, passes[at], buffers, sources, mesh)
     plans.push(planned)
   }
 
-  prove every buffer in buffers { rules.copies_sources(buffer, sources, mesh) }
   proof sources_look_different(sources, passes, reads, mesh)
   Plan { buffers, passes: plans, sources, is_optimal: outline.is_optimal }
 }

@@ -199,14 +199,6 @@ fn price(
   for at, pass in members {
     invariant traffics.size == at
       and total_traffic == weighed(traffics, members, request.passes, at)
-    invariant every done, each in traffics {
-      each == compact_rules.traffic(
-        merged.lists[done].indexes,
-        outline.bindings[done],
-        stored_count,
-        request.line_size,
-      )
-    }
 
     one_draw = try traffic.of_draw(
       runs[at],

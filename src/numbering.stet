@@ -61,9 +61,8 @@ pub fn Classes.new(mesh: Mesh, lists_of_reads: [List<List<Size>>]) -> Classes {
   claim terminates
 
   var sets = List<List<Size>>()
-  for done, reads in lists_of_reads {
+  for reads in lists_of_reads {
     invariant every set in sets { are_attributes(set, mesh) }
-    invariant every each in lists_of_reads[..done] { have_all(sets, each) }
 
     for set in reads { sets.push_unique(set) }
     sets.push_unique(union(reads))

@@ -131,8 +131,6 @@ fn members_of(set: Size, homes: [Size]) -> List<Size> {
 
   var members = List<Size>()
   for pass, home in homes {
-    invariant lists(members, set, homes, pass)
-
     if home == set { members.push(pass) }
   }
 

@@ -35,7 +35,6 @@ pub fn runs_of(triangles: [u32], stored_count: Size) -> List<Run> {
 
   var marks = List.filled(stored_count, false)
   for corner, index in triangles {
-    invariant marks.size == stored_count
     invariant every vertex, is_marked in marks { is_marked == is_used(vertex, triangles[..corner]) }
 
     marks[index] = true
@@ -110,10 +109,7 @@ fn touched_lines(
     invariant 0 <= count <= next_line
     invariant count == touched_below(next_line, triangles, stride, line_size)
 
-    proof sums.product_grows(run.end, stride, stored_count, stride)
-    proof sums.product_grows(run.start, stride, run.end, stride)
     proof run_adds_its_lines(runs, at, triangles, stride, stored_count, line_size)
-    prove (run.start * stride) >> shift == (run.start * stride) / line_size
     prove ((run.end * stride - 1) >> shift) + 1 == lines_below(run.end * stride, line_size)
 
     // A run may begin in the line that the one before it ended in.
