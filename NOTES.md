@@ -29,8 +29,6 @@ None.
 - A mesh is refused with `:too_many_bytes` if an Int couldn't count the bytes in one of its buffers, or the bytes or bindings of the worst layout.
 
 ## Other rules of `plan_compact`
-- With more than six passes, the earlier pass wins a tie for the five that move freely.
 - A set doesn't have `is_optimal`, since it may have been planned with fewer buffers than the device allows.
 - The mesh, the passes and the limits are checked before the line size. A negative budget isn't malformed, but every result is over it.
 - It fails with `:too_many_bytes`, whatever the budget, if `plan` would for some set, or if an Int couldn't count the size or traffic of some set or result that it compares, even one that wouldn't have been chosen.
-- A buffer that's too large for the budget is never filled, so a refusal takes no memory for buffers.

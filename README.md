@@ -1,5 +1,5 @@
 # vertexstreams
-A Stet package that divides a mesh's attributes among interleaved vertex buffers, so that each drawing pass fetches few bytes. It returns the packed buffers, each pass's bindings, and for each pass a triangle list that merges the vertices which that pass can't tell apart.
+A Stet package that divides a mesh's attributes among interleaved vertex buffers, so that each drawing pass fetches few bytes. It returns the packed buffers, each pass's bindings, and for each pass a triangle list that merges the vertices which that pass can't tell apart. Given a memory budget, it can also give passes their own compact copies of the vertices.
 
 ## Using it
 Add it with `stet add PATH/TO/THIS/FOLDER game/vertexstreams`.
@@ -59,6 +59,42 @@ These times are from [test/large.stet](test/large.stet), on one core.
 
 A step takes longer the more passes there are. With 16 to 32 attributes, the default `max_steps` can take 2 s for 100 passes, and 20 s for 1000. If several passes read the same attributes, it's quicker to plan them as one, with the sum of their `draws`.
 
+## Spending a memory budget
+In a plan, all passes share the buffers, so a pass's merged vertices lie scattered through them, and it touches more cache lines than its `fetched_bytes` suggests. `plan_compact` divides the passes into sets, and gives each set its own vertices, if a budget in bytes allows. With the mesh, passes and limits above:
+
+```stet
+plan = vertexstreams.plan_compact(mesh, passes, limits, budget: 64, line_size: 8)
+for place in plan.passes {
+  pass = plan.sets[place.set].passes[place.index]
+  Console.print("{pass.name}: set {place.set}, {pass.triangles}, {place.traffic} bytes a draw")
+}
+
+Console.print("{plan.size} bytes stored, {plan.total_traffic} bytes of traffic")
+```
+```text
+shadow: set 0, [0, 1, 2, 2, 1, 3], 16 bytes a draw
+color: set 1, [0, 1, 2, 3, 4, 5], 48 bytes a draw
+64 bytes stored, 112 bytes of traffic
+```
+
+With a budget of 48 to 63, the passes share one set, and the traffic is 144. With less, it fails with `:over_budget(48)`, which gives the smallest budget that would do. `line_size` is the bytes in a cache line, and is 64 if you leave it out.
+
+To draw, upload every set's `buffers`. A pass's bindings and triangles refer to those of its own set.
+
+- **A set** is exactly what `plan` gives for its passes alone, with the device's limits or a lower `max_buffers`. `max_steps`, the optional last argument, limits each of those searches. Sets come in the order of their first pass.
+- **The size** is the bytes in all the vertex buffers. Triangle lists don't count.
+- **A draw's traffic** is the line size times the different lines that it touches. Every buffer starts on a new line. In each buffer that it binds, a draw touches every line that overlaps the stride of a vertex that it uses. The total weighs each pass by its `draws`.
+- **The choice** is the lowest total traffic among the results that are within the budget, and whose sets together keep to `max_buffers`. Ties go to the smaller size, then fewer sets, then fewer buffers. The same input always gives the same result.
+- **With up to six passes,** every division is considered. With more, the five with the most `draws` move freely (the earlier wins a tie), and the others stay together. `is_complete` is true if there are at most six passes and no search ran out of steps.
+- **If nothing fits the device,** it fails with `:no_layout_fits` if the search was complete, and otherwise with `:no_layout_found`. It also refuses malformed input, a line size that isn't a power of two, and numbers too large to count. No buffer is filled until a result has been chosen.
+
+| 100,000 triangles, 9 attributes, 6 passes | Time |
+|-|-|
+| A flat-shaded fighter | 0.4 s |
+| Random values and triangles, picked to be slow | 1.5 s |
+
+It searches up to 63 sets, each with every limit on buffers that could matter. On drawn cases, that took up to 0.06 s for nine attributes and 1.3 s for 16, but 100 s for one with 32 attributes and 8 passes. For such a mesh, lower `max_steps`.
+
 ## What's proved
 These are the claims on [`plan`](vertexstreams.stet), and they hold for every input. None of them holds because `plan` tests its own answer.
 
@@ -77,9 +113,17 @@ These are the claims on [`plan`](vertexstreams.stet), and they hold for every in
 - It fails with `:too_many_bytes` only if the mesh has over 2^31 vertices, or if a rough count of the bytes that its passes could fetch reaches 2^63.
 - Apart from those two cases, it returns a plan whenever the device would let each attribute have a buffer to itself, or would take all those that are read in one buffer. That holds even if `max_steps` is 0.
 
+**Every result of `plan_compact`** keeps these rules, which [src/compact_rules.stet](src/compact_rules.stet) states exactly. They don't depend on a test at run time either.
+- Each pass is in exactly one set, at the place that's reported. Each set keeps the rules above for every plan, and all the sets' buffers together keep to `max_buffers`.
+- Its size, each pass's traffic and the total are those of the buffers, bindings and triangle lists that it has.
+- Its size is at most the budget.
+- Any larger budget also gets a result, with no more total traffic. After `:over_budget`, a budget gets a result if, and only if, it's at least the size that was given. Those two are in [proved.stet](proved.stet).
+
+`plan_compact` never panics and always ends. It refuses input as malformed if, and only if, it is.
+
 ### Where the proofs stop
-- They assume that memory doesn't run out. A device with a huge `stride_alignment` can make a small mesh need huge buffers, and the program then stops.
-- They don't say how long `plan` takes.
+- They assume that memory doesn't run out. A device with a huge `stride_alignment` can make a small mesh need huge buffers, and the program then stops. `plan_compact` only fills buffers that are within its budget.
+- They don't say how long planning takes.
 - "Fewer bytes" is by the count in [How the layout is chosen](#how-the-layout-is-chosen), which doesn't model a GPU's caches.
 
 ## What's only tested
@@ -90,3 +134,4 @@ These are the claims on [`plan`](vertexstreams.stet), and they hold for every in
 - Which reason is given for malformed input.
 - That padding is zeros, that an attribute is stored only once and only if it's read, the order of a buffer's fields, and that a pass refers to the first of the stored vertices that look the same to it.
 - `PassPlan.fetched_bytes`.
+- That `plan_compact` finds a result when there is one, and chooses the best; that each set is just what `plan` gives; the order of the sets; `is_complete`; and which refusal it gives for valid input. Those are compared with [a slow model](tests/compact_model.tests) on drawn cases of up to six attributes and eight passes. `:too_many_bytes`, and that a refusal fills no buffer, are tested on examples.

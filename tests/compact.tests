@@ -168,6 +168,16 @@ test "a line size has to be a power of two" {
   )
 }
 
+test "a refusal says what's wrong" {
+  (reason, words) = each(
+    (vertexstreams.Problem.over_budget(48), "at least 48 bytes"),
+    (vertexstreams.Problem.bad_line_size(48), "line size of 48"),
+    (vertexstreams.Problem.no_layout_found, "no layout was found"),
+  )
+
+  expect reason.text().contains(words)
+}
+
 test "malformed input is refused as plan refuses it" {
   mesh = Mesh { ..square(), triangles: [0, 1, 6] }
   expect plan_compact(mesh, [], device, budget: 0, line_size: 0) fails :missing_vertex(2)
