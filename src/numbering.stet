@@ -37,16 +37,12 @@ pub fn merge_vertices(mesh: Mesh, reads: [List<Size>]) -> Merged {
 
 // Each vertex's leader, for several sets of attributes. Finding those is most of the work of
 // merging, so it's done once for all the lists of passes that will be merged.
-pub data Classes { sets: List<List<Size>>, leaders: List<List<u32>> }
+pub data Classes { leaders: Map<List<Size>, List<u32>> }
 
 pub spec fn Classes.can_merge(self, mesh: Mesh, reads: [List<Size>]) -> Bool {
-  @leaders.size == @sets.size
-    and (every at, set in @sets { merge.are_leaders(@leaders[at], mesh, set) })
-    and have_all(@sets, reads)
-}
-
-spec fn have_all(sets: [List<Size>], reads: [List<Size>]) -> Bool {
-  sets.has(union(reads)) and every set in reads { sets.has(set) }
+  (every set, leaders in @leaders { merge.are_leaders(leaders, mesh, set) })
+    and @leaders.has(union(reads))
+    and every set in reads { @leaders.has(set) }
 }
 
 // Prepares for a call of `merge` with each of the lists.
@@ -60,15 +56,29 @@ pub fn Classes.new(mesh: Mesh, lists_of_reads: [List<List<Size>>]) -> Classes {
   claim never panics
   claim terminates
 
-  var sets = List<List<Size>>()
-  for reads in lists_of_reads {
-    invariant every set in sets { are_attributes(set, mesh) }
+  var wanted = Set<List<Size>>()
+  for done, reads in lists_of_reads {
+    invariant every each in lists_of_reads[..done] {
+      wanted.has(union(each)) and every set in each { wanted.has(set) }
+    }
 
-    for set in reads { sets.push_unique(set) }
-    sets.push_unique(union(reads))
+    invariant every set in wanted { are_attributes(set, mesh) }
+
+    wanted.extend(reads)
+    wanted.add(union(reads))
   }
 
-  Classes { leaders: merge.leaders_for_each(mesh, sets), sets }
+  sets = wanted.keys()
+  found = merge.leaders_for_each(mesh, sets)
+  var leaders = Map<List<Size>, List<u32>>()
+  for at, each in take found {
+    invariant every done in 0..at { leaders.has(sets[done]) }
+    invariant every set, known in leaders { merge.are_leaders(known, mesh, set) }
+
+    leaders[sets[at]] = each
+  }
+
+  Classes { leaders }
 }
 
 pub spec fn are_attributes(set: [Size], mesh: Mesh) -> Bool {
@@ -82,7 +92,7 @@ pub fn Classes.merge(self, mesh: Mesh, reads: [List<Size>]) -> Merged {
   claim terminates
 
   read_by_any = union(reads)
-  finest = @leaders_for(read_by_any)
+  finest = @leaders[read_by_any]
   sources = choose_sources(mesh.triangles, finest)
   proof sources_differ(sources, finest, mesh, reads, read_by_any)
 
@@ -90,7 +100,7 @@ pub fn Classes.merge(self, mesh: Mesh, reads: [List<Size>]) -> Merged {
   for pass, set in reads {
     invariant lists.size == pass
 
-    leaders = @leaders_for(set)
+    leaders = @leaders[set]
     proof sources_cover_a_subset(sources, finest, leaders, mesh, read_by_any, set)
     list = renumber(mesh.triangles, sources, leaders)
     prove list.stands_for(sources, mesh, set)
@@ -98,10 +108,6 @@ pub fn Classes.merge(self, mesh: Mesh, reads: [List<Size>]) -> Merged {
   }
 
   Merged { sources, lists }
-}
-
-fn Classes.leaders_for(self, set: List<Size>) -> [u32] {
-  @leaders[@sets.find(set) else panic("classes are only asked for what they were made for")]
 }
 
 pub fn union(sets: [List<Size>]) -> List<Size> {
