@@ -91,7 +91,7 @@ To draw, upload every set's `buffers`. A pass's bindings and triangles refer to 
 | 100,000 triangles, 9 attributes, 6 passes | Time |
 |-|-|
 | A flat-shaded fighter | 0.4 s |
-| Random values and triangles, picked to be slow | 1.5 s |
+| Random values and triangles, picked to be slow | 1.5 to 2 s |
 
 It searches up to 63 sets, each with every limit on buffers that could matter. On drawn cases, that took up to 0.06 s for nine attributes and 1.3 s for 16, but 100 s for one with 32 attributes and 8 passes. For such a mesh, lower `max_steps`.
 
