@@ -1,7 +1,7 @@
 # Notes
 
 ## Open questions
-None.
+**Is it all right that a pass with few vertices sometimes gets four-byte indexes?** The ticket for index buffers gives two-byte indexes to every pass that uses at most 65,535 different vertices. But its indexes number the vertices that are stored for all the passes of its plan or set, so they can be much larger than its own count. In that ticket's case 5, give the last vertex a new position: shadow then uses four vertices, and one of them has the index 89,999. Two bytes would draw the wrong vertex, against rule 1, and the index 65,535 is the one that some devices reserve. So a pass with an index of 65,535 or more gets four-byte indexes, however few vertices it uses. Every other pass gets the size that the ticket asks for. To give these passes two-byte indexes too, the stored vertices would have to be reordered or copied, which changes the plans, and the ticket forbids that.
 
 ## Rules that must always hold
 1. Every pass sees exactly my original attribute bytes at every triangle corner.
@@ -14,6 +14,9 @@ None.
 8. No compact plan is larger than my budget, and a larger budget never gives more total traffic.
 9. Rules 1 to 3 hold for every pass of a compact plan, and its sets together keep my device's limits.
 10. The size and traffic that I'm told are those of the buffers and triangle lists that I'm given.
+11. An index buffer has exactly one index for each triangle corner, and each is of the size that I'm told. It's the pass's triangle list, so rules 1 to 3 hold when I draw with it.
+12. No two-byte index is 65,535, which some devices reserve.
+13. Asking for an index buffer never fails.
 
 ## Other rules
 - `max_bindings` limits the buffers that one pass binds, and `max_buffers` those of the whole mesh, in all of its sets together.
@@ -22,6 +25,8 @@ None.
 - Attributes that no pass reads, and vertices that no triangle uses, aren't stored.
 - All buffers of a plan, or of one set of a compact plan, hold the same vertices, in the order that the triangles first use them. A pass refers to the first of those that look the same to it.
 - Triangles keep their order and winding, and one that merging collapses is kept.
+- A pass gets two-byte indexes if all of its indexes are below 65,535, as they are if it has no triangles, and otherwise four-byte indexes.
+- Index buffers don't count toward a budget, a size or any traffic, and don't affect the choice of a layout or of sets.
 - Padding bytes are zero. Within a buffer, attributes go in order of alignment, strictest first, and then in the mesh's order. An alignment below the device's `offset_alignment` counts as that.
 - The layout depends on a mesh's vertex counts, so two meshes with the same attributes and passes may get different ones.
 - A pass may read nothing, name an attribute twice, or share another pass's name. One with 0 `draws` gets bindings within the limits, but its bytes don't count.
