@@ -29,6 +29,7 @@ pub type Plan = outputs.Plan
 pub type Buffer = outputs.Buffer
 pub type PassPlan = outputs.PassPlan
 pub type Binding = outputs.Binding
+pub type IndexBuffer = outputs.IndexBuffer
 pub type Field = layout.Field
 pub type CompactPlan = outputs.CompactPlan
 pub type PassSet = outputs.PassSet

@@ -2,6 +2,9 @@
 
 import ./layout { Field }
 
+// The largest two-byte value, which some devices take as a marker and not as a vertex.
+const reserved_index = u16.max_value()
+
 pub data Plan {
   buffers: List<Buffer>,
   passes: List<PassPlan>,  // In the order that the passes were given.
@@ -32,6 +35,27 @@ pub data Binding {
 // Returns the bytes that one draw fetches, counting each of its vertices once.
 pub fn PassPlan.fetched_bytes(self) -> Int {
   @vertex_count * @bindings.sum(binding => binding.stride)
+}
+
+// A pass's triangle list, ready to upload.
+pub data IndexBuffer {
+  index_size: Size,  // The bytes in one index, which is 2 or 4.
+  bytes: List<u8>,   // An unsigned index for each corner, with its lowest byte first.
+}
+
+// Returns the triangle list with two bytes to an index if they're all below 65,535, or else four.
+pub fn PassPlan.index_buffer(self) -> IndexBuffer {
+  var bytes = List<u8>()
+
+  // `vertex_count` can't decide this. The indexes number the vertices that are stored for all the
+  // passes, so a pass that uses few of them may still have a large index.
+  if @triangles.all(index => index < reserved_index) {
+    bytes.put_le16s(@triangles, index => u16(index))
+    IndexBuffer { index_size: 2, bytes }
+  } else {
+    bytes.put_le32s(@triangles, index => index)
+    IndexBuffer { index_size: 4, bytes }
+  }
 }
 
 pub data CompactPlan {

@@ -1,34 +1,7 @@
 import vertexstreams {
   Attribute, CompactPlan, Limits, Mesh, Pass, PassPlace, PassSet, plan, plan_compact,
 }
-
-const device = Limits {
-  max_bindings: 8,
-  max_stride: 2048,
-  stride_alignment: 4,
-  offset_alignment: 4,
-}
-
-const shadow = Pass { name: "shadow", reads: ["position"], draws: 4 }
-const color = Pass { name: "color", reads: ["position", "shade"] }
-
-fn words(values: [u32]) -> List<u8> {
-  var bytes = List<u8>()
-  for value in values { bytes.put_le32(value) }
-  bytes
-}
-
-fn attribute(name: Str, values: [u32]) -> Attribute {
-  Attribute { name, size: 4, alignment: 4, bytes: words(values) }
-}
-
-fn square() -> Mesh {
-  Mesh {
-    vertex_count: 6,
-    attributes: [attribute("position", [1, 2, 3, 3, 2, 4]), attribute("shade", [7, 7, 7, 9, 9, 9])],
-    triangles: [0, 1, 2, 3, 4, 5],
-  }
-}
+import ./samples { attribute, color, device, shadow, square, words }
 
 fn members(planned: CompactPlan) -> List<List<Size>> { planned.sets.map(set => set.members) }
 

@@ -1,0 +1,31 @@
+// The device, passes and mesh that the tests in this folder share.
+
+import vertexstreams { Attribute, Limits, Mesh, Pass }
+
+pub const device = Limits {
+  max_bindings: 8,
+  max_stride: 2048,
+  stride_alignment: 4,
+  offset_alignment: 4,
+}
+
+pub const shadow = Pass { name: "shadow", reads: ["position"], draws: 4 }
+pub const color = Pass { name: "color", reads: ["position", "shade"] }
+
+pub fn words(values: [u32]) -> List<u8> {
+  var bytes = List<u8>()
+  for value in values { bytes.put_le32(value) }
+  bytes
+}
+
+pub fn attribute(name: Str, values: [u32]) -> Attribute {
+  Attribute { name, size: 4, alignment: 4, bytes: words(values) }
+}
+
+pub fn square() -> Mesh {
+  Mesh {
+    vertex_count: 6,
+    attributes: [attribute("position", [1, 2, 3, 3, 2, 4]), attribute("shade", [7, 7, 7, 9, 9, 9])],
+    triangles: [0, 1, 2, 3, 4, 5],
+  }
+}
