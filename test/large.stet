@@ -1,7 +1,7 @@
 // Times the planner on large inputs, and checks every corner of what it returns.
 
 import random
-import vertexstreams { Attribute, Buffer, Limits, Mesh, Pass, PassPlan, Plan }
+import vertexstreams { Attribute, Buffer, IndexBuffer, Limits, Mesh, Pass, PassPlan, Plan }
 
 const device = Limits {
   max_bindings: 3,
@@ -43,6 +43,20 @@ fn time_grid(title: Str, side: Int, is_indexed: Bool) {
   with_seams = places + (side / chart_width - 1) * (side + 1)
   if plan.passes.map(pass => Int(pass.vertex_count)) != [places, places, with_seams, with_seams] {
     fail WrongPlan { reason: "a pass has the wrong number of vertices" }
+  }
+
+  time_index_buffers(plan.passes, index_size: if with_seams <= 65_535 { 2 } else { 4 })
+}
+
+fn time_index_buffers(passes: [PassPlan], index_size: Int) {
+  start = Clock.monotonic()
+  buffers = passes.map(pass => pass.index_buffer())
+  elapsed = Clock.monotonic() - start
+
+  size = buffers.sum(buffer => Int(buffer.bytes.size))
+  Console.print("  its index buffers: {size} bytes in {elapsed}")
+  if buffers.any(buffer => buffer.index_size != index_size) {
+    fail WrongPlan { reason: "a pass has the wrong index size" }
   }
 }
 
@@ -142,12 +156,17 @@ fn time_compact(title: Str, mesh: Mesh, passes: [Pass]) -> Duration {
 
 fn check_corners(passes: [PassPlan], buffers: [Buffer], mesh: Mesh) {
   for pass in passes {
+    indexes = pass.index_buffer()
+    if indexes.bytes.size != mesh.triangles.size * indexes.index_size {
+      fail WrongPlan { reason: "{pass.name} doesn't have one index for each corner" }
+    }
+
     for binding in pass.bindings {
       bytes = buffers[binding.buffer].bytes
       for field in binding.fields {
         attribute = mesh.attributes[field.attribute]
         for corner, vertex in mesh.triangles {
-          at = pass.triangles[corner] * binding.stride + field.offset
+          at = index_at(indexes, corner) * binding.stride + field.offset
           if bytes[at..at + attribute.size] != attribute.value(vertex) {
             fail WrongPlan {
               reason: "{pass.name} sees another {attribute.name} at corner {corner}",
@@ -157,6 +176,11 @@ fn check_corners(passes: [PassPlan], buffers: [Buffer], mesh: Mesh) {
       }
     }
   }
+}
+
+fn index_at(indexes: IndexBuffer, corner: Int) -> Int {
+  at = corner * indexes.index_size
+  if indexes.index_size == 2 { indexes.bytes.load_le16(at) } else { indexes.bytes.load_le32(at) }
 }
 
 fn grid(side: Int, is_indexed: Bool) -> Mesh {
