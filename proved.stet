@@ -1,6 +1,7 @@
-// Rules that compare two calls.
+// Rules that span two calls.
 
-import ./vertexstreams { Limits, Mesh, Pass, plan_compact }
+import ./src/rules
+import ./vertexstreams { Limits, Mesh, Pass, PassPlan, plan_compact }
 
 // A larger budget still gets a plan, and never one with more traffic.
 pub proof fn more_budget_never_hurts(
@@ -41,4 +42,12 @@ pub fn refusal_gives_least_budget(
   }
 
   true
+}
+
+// What the counts of vertices say about a pass's index size. `plan` and `plan_compact` claim this
+// requirement of every pass, with the number of `sources` in its plan or set as `stored_count`.
+pub proof fn counts_bound_the_index_size(pass: PassPlan, stored_count: Size) {
+  require rules.counts_its_vertices(pass, stored_count)
+  claim if stored_count <= 65_535 { pass.index_buffer().index_size == 2 }
+  claim if pass.vertex_count > 65_535 { pass.index_buffer().index_size == 4 }
 }

@@ -1,6 +1,7 @@
 // What the planner returns.
 
 import ./layout { Field }
+import ./rules
 
 // The largest two-byte value, which some devices take as a marker and not as a vertex.
 const reserved_index = u16.max_value()
@@ -45,6 +46,12 @@ pub data IndexBuffer {
 
 // Returns the triangle list with two bytes to an index if they're all below 65,535, or else four.
 pub fn PassPlan.index_buffer(self) -> IndexBuffer {
+  claim rules.holds_the_triangles(result, @triangles)
+  claim result.index_size == if every index in @triangles { index < 65_535 } { 2 } else { 4 }
+  claim rules.has_no_reserved_index(result)
+  claim never panics
+  claim terminates
+
   var bytes = List<u8>()
 
   // `vertex_count` can't decide this. The indexes number the vertices that are stored for all the

@@ -1,9 +1,9 @@
-// What a plan has to be, in the terms of its callers. These are the claims on `plan`. They call
-// none of the code that they judge, so that one slip can't change both.
+// What a plan has to be, in the terms of its callers. These are the claims on `plan` and on
+// `index_buffer`. They call none of the code that they judge, so that one slip can't change both.
 
 import ./inputs { Attribute, Limits, Mesh, Pass }
 import ./layout { Field }
-import ./outputs { Binding, Buffer, PassPlan, Plan }
+import ./outputs { Binding, Buffer, IndexBuffer, PassPlan, Plan }
 
 // All that has to hold of one pass's plan.
 pub spec fn draws_the_mesh(
@@ -163,5 +163,26 @@ pub spec fn is_legal(stride: Int, fields: [Field], mesh: Mesh, limits: Limits) -
       and stride % attribute.alignment == 0
       and field.offset % limits.offset_alignment == 0
       and stride % limits.offset_alignment == 0
+  }
+}
+
+// An index buffer has one index for each corner and nothing else, and it's that corner's index.
+pub spec fn holds_the_triangles(buffer: IndexBuffer, triangles: [u32]) -> Bool {
+  buffer.bytes.size == triangles.size * buffer.index_size
+    and every corner, index in triangles { is_index_at(buffer, corner, index) }
+}
+
+// Whether a GPU reads this index for a corner.
+spec fn is_index_at(buffer: IndexBuffer, corner: Int, index: u32) -> Bool {
+  match buffer.index_size {
+    2 => buffer.bytes.le16(2 * corner) is some(found) and found == index
+    4 => buffer.bytes.le32(4 * corner) is some(found) and found == index
+    else => false
+  }
+}
+
+pub spec fn has_no_reserved_index(buffer: IndexBuffer) -> Bool {
+  if buffer.index_size == 2 {
+    every corner in 0..buffer.bytes.size / 2 { not is_index_at(buffer, corner, 0xffff) }
   }
 }
