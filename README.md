@@ -1,5 +1,5 @@
 # vertexstreams
-A Stet package that divides a mesh's attributes among interleaved vertex buffers, so that each drawing pass fetches few bytes. It returns the packed buffers, each pass's bindings, and for each pass a triangle list that merges the vertices which that pass can't tell apart. Given a memory budget, it can also give passes their own compact copies of the vertices.
+A Stet package that divides a mesh's attributes among interleaved vertex buffers, so that each drawing pass fetches few bytes. It returns the packed buffers, each pass's bindings, and for each pass a triangle list that merges the vertices which that pass can't tell apart. Each list can be had as an index buffer that's ready to upload. Given a memory budget, it can also give passes their own compact copies of the vertices.
 
 ## Using it
 Add it with `stet add PATH/TO/THIS/FOLDER game/vertexstreams`.
@@ -28,19 +28,32 @@ fn main() {
   plan = vertexstreams.plan(mesh, passes, limits)
   for pass in plan.passes {
     Console.print("{pass.name} draws {pass.triangles} and fetches {pass.fetched_bytes()} bytes")
+
+    indexes = pass.index_buffer()
+    Console.print("  with {indexes.index_size}-byte indexes: {indexes.bytes}")
   }
 }
 ```
 ```text
 shadow draws [0, 1, 2, 2, 1, 5] and fetches 16 bytes
+  with 2-byte indexes: [0, 0, 1, 0, 2, 0, 2, 0, 1, 0, 5, 0]
 color draws [0, 1, 2, 3, 4, 5] and fetches 48 bytes
+  with 2-byte indexes: [0, 0, 1, 0, 2, 0, 3, 0, 4, 0, 5, 0]
 ```
 
 An attribute's `size` is the bytes in one value, and its `alignment` is the bytes in one component, so three floats are 12 and 4.
 
-To draw, upload the `bytes` of each of `plan.buffers` once. For each pass, bind the `buffer` of each of its `bindings` with that binding's `stride`, declare each of the binding's `fields` at its `offset`, and use the pass's `triangles` as the index buffer.
+To draw, upload the `bytes` of each of `plan.buffers` once. For each pass, bind the `buffer` of each of its `bindings` with that binding's `stride`, declare each of the binding's `fields` at its `offset`, and draw with the pass's `index_buffer()`: upload its `bytes`, and tell the device its `index_size`.
 
 [demo/main.stet](demo/main.stet) plans a fighter for three devices. Build it with `stet build demo/main.stet -o tmp/demo`. The types are described in [inputs](src/inputs.stet) and [outputs](src/outputs.stet), and `plan` fails with a [Problem](src/problem.stet) if its input is malformed or it finds no layout that fits.
+
+## Index buffers
+`index_buffer()` gives a pass's `triangles` in their order, each index an unsigned number with its lowest byte first, with no header or padding. It works on the passes of `plan` and of `plan_compact`, and never fails. It makes the bytes each time that you ask, which takes about 0.5 ms for 100,000 triangles.
+
+The `index_size` is 2 if all of the pass's indexes are below 65,535, a value that some devices reserve, and otherwise 4. Each pass is judged by itself, so one plan may have both sizes.
+- If its plan or set stores at most 65,535 vertices, a pass gets two-byte indexes.
+- If a pass uses more than 65,535 vertices, it gets four-byte indexes.
+- Otherwise it may get either, so **go by `index_size`, and not by `vertex_count`.** Its indexes number the vertices that are stored for all the passes, so a pass that uses only four may still have the index 89,999.
 
 ## How the layout is chosen
 A pass costs its `draws`, times its distinct vertices, times the strides of the buffers that it binds. The planner searches for the layout with the lowest total, and among those for the fewest bindings.
@@ -79,10 +92,10 @@ color: set 1, [0, 1, 2, 3, 4, 5], 48 bytes a draw
 
 With a budget of 48 to 63, the passes share one set, and the traffic is 144. With less, it fails with `:over_budget(48)`, which gives the smallest budget that would do. `line_size` is the bytes in a cache line, and is 64 if you leave it out.
 
-To draw, upload every set's `buffers`. A pass's bindings and triangles refer to those of its own set.
+To draw, upload every set's `buffers` and each pass's `index_buffer()`. A pass's bindings and indexes refer to the buffers of its own set.
 
 - **A set** is exactly what `plan` gives for its passes alone, with the device's limits or a lower `max_buffers`. `max_steps`, the optional last argument, limits each of those searches. Sets come in the order of their first pass.
-- **The size** is the bytes in all the vertex buffers. Triangle lists don't count.
+- **The size** is the bytes in all the vertex buffers. Triangle lists and index buffers don't count, here or in the traffic.
 - **A draw's traffic** is the line size times the different lines that it touches. Every buffer starts on a new line. In each buffer that it binds, a draw touches every line that overlaps the stride of a vertex that it uses. The total weighs each pass by its `draws`.
 - **The choice** is the lowest total traffic among the results that are within the budget, and whose sets together keep to `max_buffers`. Ties go to the smaller size, then fewer sets, then fewer buffers. The same input always gives the same result.
 - **With up to six passes,** every division is considered. With more, the five with the most `draws` move freely (the earlier wins a tie), and the others stay together. `is_complete` is true if there are at most six passes and no search ran out of steps.
@@ -120,6 +133,12 @@ These are the claims on [`plan`](vertexstreams.stet), and they hold for every in
 - Any larger budget also gets a result, with no more total traffic. After `:over_budget`, a budget gets a result if, and only if, it's at least the size that was given. Those two are in [proved.stet](proved.stet).
 
 `plan_compact` never panics and always ends. It refuses input as malformed if, and only if, it is.
+
+**Every index buffer** keeps these rules, which are the claims on [`index_buffer`](src/outputs.stet).
+- It has exactly one index for each triangle corner and no other bytes. Read at its `index_size`, lowest byte first, each is the index that the pass's `triangles` have there.
+- Its `index_size` is 2 if all of those are below 65,535, and otherwise 4. No two-byte index is 65,535.
+- So the size is 2 if the pass's plan or set stores at most 65,535 vertices, and 4 if the pass uses more than that. This one is in [proved.stet](proved.stet).
+- Asking for it never fails or panics, and always ends.
 
 ### Where the proofs stop
 - They assume that memory doesn't run out. A device with a huge `stride_alignment` can make a small mesh need huge buffers, and the program then stops. `plan_compact` only fills buffers that are within its budget.

@@ -27,7 +27,7 @@ fn print_plan(plan: Plan, mesh: Mesh) {
     Console.print("  buffer {index}, stride {buffer.stride}: {describe(buffer.fields, mesh)}")
   }
 
-  // It would upload each pass's triangles, and make a pipeline from its bindings.
+  // It would upload each pass's `index_buffer()`, and make a pipeline from its bindings.
   for pass in plan.passes {
     buffers = pass.bindings.map(binding => binding.buffer)
     fetches = "{pass.vertex_count} vertices, {pass.fetched_bytes()} bytes a draw"
