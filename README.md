@@ -30,7 +30,7 @@ fn main() {
     Console.print("{pass.name} draws {pass.triangles} and fetches {pass.fetched_bytes()} bytes")
 
     indexes = pass.index_buffer()
-    Console.print("  with {indexes.index_size}-byte indexes: {indexes.bytes}")
+    Console.print("  with {indexes.index_size}-byte indexes: {indexes.bytes.map(byte => Int(byte))}")
   }
 }
 ```
