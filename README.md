@@ -109,44 +109,44 @@ To draw, upload every set's `buffers` and each pass's `index_buffer()`. A pass's
 It searches up to 63 sets, each with every limit on buffers that could matter. On drawn cases, that took up to 0.06 s for nine attributes and 1.3 s for 16, but 100 s for one with 32 attributes and 8 passes. For such a mesh, lower `max_steps`.
 
 ## What's proved
-These are the claims on [`plan`](vertexstreams.stet), and they hold for every input. None of them holds because `plan` tests its own answer.
+These rules hold for every input, and none of them depends on the package testing its own answer. Most are claims in [vertexstreams.stet](vertexstreams.stet).
 
-**Every plan that's returned** keeps these rules, which [src/rules.stet](src/rules.stet) states exactly.
+**Every result of `plan`** keeps these rules, which [src/rules.stet](src/rules.stet) states exactly.
 - Following a pass's bindings from any triangle corner gives exactly that corner's original bytes. A pass has a field for each attribute that it reads, and for no other.
 - Two corners share an index in a pass if, and only if, all the attributes that it reads are equal. Its `vertex_count` is the number of different indexes, and each index names a stored vertex, even if the pass reads nothing.
 - Each buffer is one whole stride for each of the `sources`, and its fields hold that source's bytes. The sources are vertices that the triangles use, in the order of their first use, and any two look different to some pass.
 - The plan keeps to `max_stride`, `max_bindings` and `max_buffers`. Every field lies within its stride, and every offset and stride has the alignment that the device and the attribute ask for.
 
-**The search's verdicts are true.** They're about every layout that stores each attribute once, at any offsets and strides that the device allows. [src/alternatives.stet](src/alternatives.stet) defines those.
-- If `is_optimal` is true, no such layout fetches fewer bytes, or as few with fewer bindings.
+**What `plan` says of other layouts is true.** It's about every layout that stores each attribute once, at any offsets and strides that the device allows. [src/alternatives.stet](src/alternatives.stet) defines those.
+- If `is_optimal` is true, no such layout fetches fewer bytes, or as few with fewer bindings over all the passes.
 - If `plan` fails with `:no_layout_fits`, there's no such layout.
 
-**`plan` never panics, always ends, and only refuses for a reason.** [src/inputs.stet](src/inputs.stet) and [src/refusals.stet](src/refusals.stet) have the exact conditions.
+**`plan` never panics and always ends.** [src/inputs.stet](src/inputs.stet) and [src/refusals.stet](src/refusals.stet) have the exact conditions for these refusals.
 - It refuses input as malformed if, and only if, it is.
 - It fails with `:too_many_bytes` only if the mesh has over 2^31 vertices, or if a rough count of the bytes that its passes could fetch reaches 2^63.
-- Apart from those two cases, it returns a plan whenever the device would let each attribute have a buffer to itself, or would take all those that are read in one buffer. That holds even if `max_steps` is 0.
+- Apart from those two cases, it returns a plan whenever the device would let each attribute have a buffer to itself, or would take all those that are read in one buffer. That holds even if `max_steps` is 0. On a tighter device, it may fail with `:out_of_steps` although a layout fits.
 
-**Every result of `plan_compact`** keeps these rules, which [src/compact_rules.stet](src/compact_rules.stet) states exactly. They don't depend on a test at run time either.
-- Each pass is in exactly one set, at the place that's reported. Each set keeps the rules above for every plan, and all the sets' buffers together keep to `max_buffers`.
+**Every result of `plan_compact`** keeps these rules, which [src/compact_rules.stet](src/compact_rules.stet) states exactly.
+- Each pass is in exactly one set, at the place that's reported. Each set keeps the four rules above for a result of `plan`, and all the sets' buffers together keep to `max_buffers`.
 - Its size, each pass's traffic and the total are those of the buffers, bindings and triangle lists that it has.
 - Its size is at most the budget.
 - Any larger budget also gets a result, with no more total traffic. After `:over_budget`, a budget gets a result if, and only if, it's at least the size that was given. Those two are in [proved.stet](proved.stet).
 
-`plan_compact` never panics and always ends. It refuses input as malformed if, and only if, it is.
+`plan_compact` never panics and always ends. It refuses input as malformed if, and only if, it is. That it finds a result, that it chooses the best, and that it's right when it says `:no_layout_fits` are only tested.
 
 **Every index buffer** keeps these rules, which are the claims on [`index_buffer`](src/outputs.stet).
 - It has exactly one index for each triangle corner and no other bytes. Read at its `index_size`, lowest byte first, each is the index that the pass's `triangles` have there.
 - Its `index_size` is 2 if all of those are below 65,535, and otherwise 4. No two-byte index is 65,535.
-- So the size is 2 if the pass's plan or set stores at most 65,535 vertices, and 4 if the pass uses more than that. This one is in [proved.stet](proved.stet).
+- So `index_size` is 2 if the pass's plan or set stores at most 65,535 vertices, and 4 if the pass uses more than that. This one is in [proved.stet](proved.stet).
 - Asking for it never fails or panics, and always ends.
 
 ### Where the proofs stop
 - They assume that memory doesn't run out. A device with a huge `stride_alignment` can make a small mesh need huge buffers, and the program then stops. `plan_compact` only fills buffers that are within its budget.
-- They don't say how long planning takes.
+- They don't say how long planning takes. `plan_compact` can take minutes, as it did for 16 attributes read at random by 100 passes.
 - "Fewer bytes" is by the count in [How the layout is chosen](#how-the-layout-is-chosen), which doesn't model a GPU's caches.
 
 ## What's only tested
-- That a layout is found when the attributes need several buffers but can't have one each. That's tested on drawn cases of up to 40 attributes that fit loosely, and of up to seven that may fit tightly.
+- That a layout is found when the attributes need several buffers but can't have one each. That's tested on drawn cases of up to seven attributes, and of up to 40 where all of them fit loosely in as many buffers as one pass may bind. [REVIEWS.md](REVIEWS.md) has a case of 31 that the default `max_steps` misses.
 - That the search finishes, so that `is_optimal` is true. That's tested on drawn cases of up to seven attributes.
 - How good a layout is when the steps run out. [test/quality.stet](test/quality.stet) plans 30 drawn cases of 32 attributes, 8 passes and 4 bindings, and compares each with a layout from simulated annealing. The planner's layouts fetch 4.2% more bytes on average, and 9.2% more at worst. The test fails above 4.5% or 10%. Those aren't bounds: another draw of such cases had one at 16%. With 128 attributes, and 64 passes that each read about ten, one search in ten found nothing better than the plain layout, which fetched 45% to 65% more than annealing's.
 - That merging stays quick on a mesh whose values were picked to collide in its hash table. It sorts them instead.
