@@ -1,17 +1,29 @@
 #!/bin/sh
-# Releases the README's examples as a user would, and compares what they print with the README.
-# Run it from the package's folder.
+# Releases programs that use the package, as a user would. Run it from the package's folder.
 #
-# A caller's release proves most of the package's claims again, without proofs/found/. So it can
-# fail although the package's own proofs pass.
+# A caller's release proves most of the package's claims again, without proofs/found/, and its
+# searches differ with the program and with the package's name. So a proof that only just passes
+# here can fail there.
 set -eu
 
 package=$PWD
 work=$(mktemp -d)
 trap 'rm -rf "$work"' EXIT
 
-# A new user has no proofs cached either.
-export STET_CACHE="$work/cache"
+# Starts an empty program, with the package added under a scope. A new user has no proofs cached.
+start() {
+  export STET_CACHE="$work/$1.cache"
+  stet new "$work/$1" tool > /dev/null
+  cd "$work/$1"
+  rm -r src/* test/*
+  stet add "$package" "$1/vertexstreams"
+}
+
+# A release searches longer than `stet prove` does. Passing both leaves a margin for other callers.
+release() {
+  stet prove --time-limit none
+  stet release
+}
 
 # Prints the README's nth block in a language.
 block() {
@@ -21,20 +33,15 @@ block() {
   ' "$package/README.md"
 }
 
-# Releases the program, and compares what it prints with the README's nth output.
-release() {
-  stet release
+expect_readme_output() {
   out/main > "$work/printed"
   block text "$1" | diff - "$work/printed"
 }
 
-stet new "$work/game" tool > /dev/null
-cd "$work/game"
-rm -r src/* test/*
-stet add "$package" game/vertexstreams
-
+start game
 block stet 1 > src/main.stet
-release 1
+release
+expect_readme_output 1
 
 # The second example takes the place of the first one's planning and printing.
 {
@@ -42,4 +49,11 @@ release 1
   block stet 2 | sed 's/^./  &/'
   echo '}'
 } > src/main.stet
-release 2
+release
+expect_readme_output 2
+
+# This program calls plan, plan_compact and index_buffer, and knows the package by another name.
+start acme
+sed 's|^import vertexstreams|import acme/vertexstreams|' "$package/test/large.stet" > src/main.stet
+stet check --fix
+release
