@@ -12,9 +12,10 @@ trap 'rm -rf "$work"' EXIT
 
 # Starts an empty program, with the package added under a scope. A new user has no proofs cached.
 start() {
-  export STET_CACHE="$work/$1.cache"
-  stet new "$work/$1" tool > /dev/null
-  cd "$work/$1"
+  cd "$(mktemp -d "$work/XXXXXX")"
+  export STET_CACHE="$PWD/cache"
+  stet new "$1" tool > /dev/null
+  cd "$1"
   rm -r src/* test/*
   stet add "$package" "$1/vertexstreams"
 }
@@ -44,6 +45,7 @@ release
 expect_readme_output 1
 
 # The second example takes the place of the first one's planning and printing.
+start game
 {
   block stet 1 | sed '/vertexstreams\.plan(/,$d'
   block stet 2 | sed 's/^./  &/'

@@ -148,10 +148,10 @@ pub inline fn Draft.price(self, member: Size, index: Size) -> Price? {
     invariant bindings == totals.unbound_count(@puzzle, @homes, index, item.readers[..at])
     invariant every done in 0..at { can_bind(@puzzle, @homes, index, item.readers[done]) }
 
+    // This keeps a caller's search short.
+    proof totals.one_more_reader(@puzzle, @homes, index, item.readers, at)
     if buffer.reads[pass] > 0 { continue }
     if @bindings[pass] >= @puzzle.limits.max_bindings { return none }
-    prove added_weight + @puzzle.weights[pass]
-      == totals.unbound_weight(@puzzle, @homes, index, item.readers[..at + 1])
     added_weight += @puzzle.weights[pass]
     bindings += 1
   }
@@ -259,6 +259,8 @@ pub fn Draft.undo(edit self) {
     invariant buffer.size == @puzzle.size(before, index)
       and buffer.alignment == @puzzle.alignment(before, index)
 
+    // This keeps a caller's search short.
+    proof totals.one_more_reader(@puzzle, before, index, item.readers, at)
     @unplaced[pass] += item.footprint.size
     buffer.reads[pass] -= 1
     if buffer.reads[pass] == 0 {

@@ -130,12 +130,23 @@ pub proof fn fetches_the_least(rival: Rival, puzzle: Puzzle, homes: [Int], pass:
     buffer_only_grows(rival, puzzle, homes, buffer)
   }
 
-  prove puzzle.fetched(homes, pass) <= rival.fetched(puzzle, pass)
+  prove puzzle.fetched(homes, pass) <= rival.fetched(puzzle, pass) by {
+    // This keeps a caller's search short.
+    sum_le(
+      range_list(0, homes.size),
+      buffer => if puzzle.binds(homes, buffer, pass) { puzzle.stride(homes, buffer) } else { 0 },
+      buffer => if puzzle.binds(rival.homes, buffer, pass) { rival.stride(buffer) } else { 0 },
+    )
+  }
 
   needed = puzzle.unplaced(homes, pass) + puzzle.bound_size(homes, pass)
   totals.needed_by_item(puzzle, homes, pass)
   totals.needed_by_item(puzzle, rival.homes, pass)
-  prove puzzle.unplaced(rival.homes, pass) == 0
+  prove puzzle.unplaced(rival.homes, pass) == 0 by {
+    // This keeps a caller's search short.
+    unfold puzzle.unplaced(rival.homes, pass)
+  }
+
   prove every member in 0..homes.size {
     totals.needed_size(puzzle, homes, pass, member)
       <= totals.needed_size(puzzle, rival.homes, pass, member)

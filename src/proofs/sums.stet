@@ -47,6 +47,13 @@ pub proof fn has_one_term(count: Int, at: Int, f: fn(Int) -> Int) {
   if count > 0 { has_one_term(count - 1, at, f) }
 }
 
+pub proof fn term_is_within_sum(count: Int, at: Int, f: fn(Int) -> Int) {
+  require 0 <= at < count, every index in 0..count { f(index) >= 0 }
+  claim f(at) <= range_list(0, count).sum(f)
+
+  sum_without(range_list(0, count), at, f)
+}
+
 // Terms can be added up group by group. One whose key is negative is in no group.
 pub proof fn by_group(
   count: Int,

@@ -26,6 +26,13 @@ pub spec fn unbound_count(puzzle: Puzzle, homes: [Int], buffer: Int, passes: [Si
   passes.sum(pass => if puzzle.binds(homes, buffer, pass) { 0 } else { 1 })
 }
 
+pub proof fn one_more_reader(puzzle: Puzzle, homes: [Int], buffer: Int, passes: [Size], at: Int) {
+  require 0 <= at < passes.size
+  claim unbound_weight(puzzle, homes, buffer, passes[..at + 1])
+    == unbound_weight(puzzle, homes, buffer, passes[..at])
+      + if puzzle.binds(homes, buffer, passes[at]) { 0 } else { puzzle.weight_of(passes[at]) }
+}
+
 pub spec fn is_same_buffer(puzzle: Puzzle, a: [Int], b: [Int], buffer: Int) -> Bool {
   puzzle.size(a, buffer) == puzzle.size(b, buffer)
     and puzzle.alignment(a, buffer) == puzzle.alignment(b, buffer)
@@ -202,6 +209,15 @@ pub proof fn unused_buffer_is_empty(puzzle: Puzzle, homes: [Int], buffer: Int) {
 pub proof fn buffer_holds_item(puzzle: Puzzle, homes: [Int], member: Int) {
   require homes.size == puzzle.items.size, 0 <= member < homes.size
   claim puzzle.size(homes, homes[member]) >= puzzle.size_of(member) > 0
+
+  // Without these steps, the search is so long that it fails in a caller's release.
+  home = homes[member]
+  unfold puzzle.size(homes, home)
+  sums.term_is_within_sum(puzzle.items.size, member, each => if home_of(homes, each) == home {
+    puzzle.size_of(each)
+  } else {
+    0
+  })
 }
 
 // Sizes can be added up by buffer or by item.
@@ -393,13 +409,22 @@ pub proof fn fetches_fit(puzzle: Puzzle, homes: [Int], pass: Int) {
 
   totals_fit(puzzle)
   needed_by_item(puzzle, homes, pass)
+  all = range_list(0, homes.size)
   needed = puzzle.unplaced(homes, pass) + puzzle.bound_size(homes, pass)
-  prove 0 <= needed <= puzzle.total_size()
+  prove 0 <= needed <= puzzle.total_size() by {
+    // These keep a caller's search short.
+    sum_le(all, _ => 0, member => needed_size(puzzle, homes, pass, member))
+    sum_le(
+      all,
+      member => needed_size(puzzle, homes, pass, member),
+      member => puzzle.size_of(member),
+    )
+  }
+
   prove rounded(needed, puzzle.limits.stride_alignment) <= puzzle.widest() by {
     cases homes.size == 0
   }
 
-  all = range_list(0, homes.size)
   prove every buffer in 0..homes.size {
     puzzle.stride(homes, buffer) <= room(puzzle, homes, buffer)
   } by {
@@ -421,7 +446,14 @@ pub proof fn fetches_fit(puzzle: Puzzle, homes: [Int], pass: Int) {
     buffer => room(puzzle, homes, buffer),
   )
   prove puzzle.fetched(homes, pass) <= all.sum(buffer => room(puzzle, homes, buffer))
-  prove puzzle.fetched(homes, pass) <= puzzle.widest()
+  prove puzzle.fetched(homes, pass) <= puzzle.widest() by {
+    // This keeps a caller's search short.
+    sum_le(
+      all,
+      member => if home_of(homes, member) == homeless { 0 } else { puzzle.room_of(member) },
+      member => puzzle.room_of(member),
+    )
+  }
 }
 
 pub proof fn least_bytes_fit(puzzle: Puzzle, homes: [Int]) {
