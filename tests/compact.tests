@@ -95,6 +95,42 @@ test "with seven passes, the least drawn stay together and the search isn't comp
   expect planned.size == 64 and planned.total_traffic == 352 and not planned.is_complete
 }
 
+// Returns the passes with one more among them.
+fn with_pass_at(at: Size, pass: Pass, others: [Pass]) -> List<Pass> {
+  others[..at] + [pass] + others[at..]
+}
+
+test "seven passes get a plan in any order" {
+  (mesh, two, limits) = overlapping()
+  five = List.filled(5, Pass { name: "third", reads: ["b"] })
+  passes = with_pass_at(each(0..7), two[1], with_pass_at(each(0..6), two[0], five))
+  planned = plan_compact(mesh, passes, limits, budget: 1_000_000_000)
+  expect strides(planned) == [[8], [8]]
+  expect planned.size == 48 and planned.total_traffic == 448 and not planned.is_complete
+}
+
+test "a shadow pass gets its own set wherever it's listed among six color passes" {
+  at = each(0..7)
+  passes = with_pass_at(at, Pass { ..shadow, draws: 1 }, List.filled(6, color))
+  planned = plan_compact(square(), passes, device, budget: 1_000_000_000, line_size: 8)
+  expect planned.sets.size == 2 and members(planned).has([at]) and traffics(planned)[at] == 16
+  expect planned.size == 64 and planned.total_traffic == 304
+}
+
+test "of seven groups with equal draws, the one that reads the fewest bytes may have its own set" {
+  var mesh = square(), others = List<Pass>()
+  for index in 0..6 {
+    mesh.attributes.push(attribute("a{index}", [1, 2, 3, 4, 5, 6]))
+    others.push(Pass { name: "p{index}", reads: ["position", "a{index}"] })
+  }
+
+  at = each(0..7)
+  passes = with_pass_at(at, Pass { ..shadow, draws: 1 }, others)
+  planned = plan_compact(mesh, passes, device, budget: 1_000_000_000, line_size: 8)
+  expect planned.sets.size == 2 and members(planned).has([at])
+  expect planned.size == 184 and planned.total_traffic == 304
+}
+
 test "a search that ran out of steps isn't complete" {
   expect not plan_compact(square(), [shadow, color], device, budget: 1000, max_steps: 0).is_complete
 }
