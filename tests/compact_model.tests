@@ -19,7 +19,7 @@ fn random_case(edit rng: random.Rng) -> Case {
   })
 
   names = attributes.map(attribute => attribute.name)
-  passes = List.filled_by(rng.below(9), index => {
+  passes = List.filled_by(rng.below(13), index => {
     Pass { name: "p{index}", reads: names.filter(_ => rng.below(2) == 0), draws: u32(rng.below(4)) }
   })
 
@@ -100,20 +100,56 @@ fn Case.plans_for(self, members: [Size]) -> (List<Plan>, Bool) {
   (plans, is_complete)
 }
 
+// What a group's passes read, as a flag for each of the mesh's attributes.
+type Group = List<Bool>
+
+fn Case.group_of(self, pass: Pass) -> Group {
+  @mesh.attributes.map(attribute => pass.reads.has(attribute.name))
+}
+
+fn Case.outranks(self, a: Group, b: Group) -> Bool {
+  draws = [a, b].map(group => @passes.filter(pass => @group_of(pass) == group).sum(p => p.draws))
+  if draws[0] != draws[1] { return draws[0] > draws[1] }
+
+  var extra_bytes = 0
+  for at, attribute in @mesh.attributes {
+    extra_bytes += (Int(a[at]) - Int(b[at])) * attribute.size
+  }
+
+  if extra_bytes != 0 { return extra_bytes < 0 }
+
+  for at, is_read in a {
+    if is_read != b[at] { return is_read }
+  }
+
+  false
+}
+
+// Returns the first of the passes that have to share this one's set.
+fn Case.leader_of(self, pass: Size) -> Size {
+  if @passes.size <= 6 { return pass }
+  groups = @passes.map(each => @group_of(each))
+  distinct = Set.of(groups)
+  left_over = distinct.keys().filter(group => distinct.count(other => @outranks(other, group)) >= 5)
+  groups.find_where(
+    group => group == groups[pass] or (left_over.has(group) and left_over.has(groups[pass]))
+  ) else panic("a pass is in its own group")
+}
+
 fn Case.divisions(self) -> List<List<List<Size>>> {
   var all: List<List<List<Size>>> = [[]]
   for pass in 0..@passes.size {
-    all = all.flat_map(sets => List.filled_by(sets.size + 1, at => {
-      var longer = copy sets
-      if at == sets.size { longer.push([pass]) } else { longer[at].push(pass) }
-      longer
-    }))
+    leader = @leader_of(pass)
+    all = all
+      .flat_map(sets => List.filled_by(sets.size + 1, at => {
+        var longer = copy sets
+        if at == sets.size { longer.push([pass]) } else { longer[at].push(pass) }
+        longer
+      }))
+      .filter(sets => sets.any(set => set.has(pass) and set.has(leader)))
   }
 
-  if @passes.size <= 6 { return all }
-  ranked =
-    List.filled_by(@passes.size, pass => pass).sorted_by(pass => (-Int(@passes[pass].draws), pass))
-  all.filter(sets => sets.any(set => ranked[5..].all(pass => set.has(pass))))
+  all
 }
 
 // Returns the cost of every result that fits the device, and whether the search was complete.
@@ -190,5 +226,21 @@ test "the result is the best of all that the rules allow, at any budget" (seed: 
     expect planned.is_complete == is_complete
     expect planned.size <= budget and planned.total_traffic <= most_traffic
     most_traffic = planned.total_traffic
+  }
+}
+
+// Returns a result's cost, or the words of the refusal.
+fn Case.outcome(self, budget: Int) -> Text {
+  planned = @plan_within(budget) catch reason { return reason.text() }
+  "{planned.total_traffic} of traffic, {planned.size} stored, in {planned.sets.size} sets"
+}
+
+test "the order of the passes changes neither what a result costs nor a refusal" (seed: u32) {
+  var rng = random.new(seed)
+  case = random_case(edit rng)
+  var shuffled = copy case
+  rng.shuffle(edit shuffled.passes)
+  for budget in [rng.below(1000), Int.max_value()] {
+    expect shuffled.outcome(budget) == case.outcome(budget)
   }
 }
