@@ -17,6 +17,7 @@
 11. An index buffer has exactly one index for each triangle corner, and each is of the size that I'm told. It's the pass's triangle list, so rules 1 to 3 hold when I draw with it.
 12. No two-byte index is 65,535, which some devices reserve.
 13. Asking for an index buffer never fails.
+14. The order of my passes never decides which of them may have a set of their own.
 
 ## Other rules
 - `max_bindings` limits the buffers that one pass binds, and `max_buffers` those of the whole mesh, in all of its sets together.

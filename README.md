@@ -98,7 +98,8 @@ To draw, upload every set's `buffers` and each pass's `index_buffer()`. A pass's
 - **The size** is the bytes in all the vertex buffers. Triangle lists and index buffers don't count, here or in the traffic.
 - **A draw's traffic** is the line size times the different lines that it touches. Every buffer starts on a new line. In each buffer that it binds, a draw touches every line that overlaps the stride of a vertex that it uses. The total weighs each pass by its `draws`.
 - **The choice** is the lowest total traffic among the results that are within the budget, and whose sets together keep to `max_buffers`. Ties go to the smaller size, then fewer sets, then fewer buffers. The same input always gives the same result.
-- **With up to six passes,** every division is considered. With more, the five with the most `draws` move freely (the earlier wins a tie), and the others stay together. `is_complete` is true if there are at most six passes and no search ran out of steps.
+- **With up to six passes,** every division is considered. `is_complete` is true if there are at most six passes and no search ran out of steps.
+- **With more,** those that read the same attributes move together, as a group with the sum of their `draws`. With up to six groups, every division of them is considered. Otherwise the five with the most draws move freely, and the others stay together. A tie goes to the group whose attributes' sizes add up to less, and then to the one that reads the first attribute, in the mesh's order, that only one of them reads. So the order of your passes doesn't decide which may have a set of their own.
 - **If nothing fits the device,** it fails with `:no_layout_fits` if the search was complete, and otherwise with `:no_layout_found`. It also refuses malformed input, a line size that isn't a power of two, and numbers too large to count. No buffer is filled until a result has been chosen.
 
 | 100,000 triangles, 9 attributes, 6 passes | Time |
@@ -153,4 +154,4 @@ These rules hold for every input, and none of them depends on the package testin
 - Which reason is given for malformed input.
 - That padding is zeros, that an attribute is stored only once and only if it's read, the order of a buffer's fields, and that a pass refers to the first of the stored vertices that look the same to it.
 - `PassPlan.fetched_bytes`.
-- That `plan_compact` finds a result when there is one, and chooses the best; that each set is just what `plan` gives; the order of the sets; `is_complete`; and which refusal it gives for valid input. Those are compared with [a slow model](tests/compact_model.tests) on drawn cases of up to six attributes and eight passes. `:too_many_bytes`, and that a refusal fills no buffer, are tested on examples.
+- That `plan_compact` finds a result when there is one, and chooses the best; that each set is just what `plan` gives; the order of the sets; `is_complete`; and which refusal it gives for valid input. Those are compared with [a slow model](tests/compact_model.tests) on drawn cases of up to six attributes and 12 passes. Such cases also test that the order of the passes changes neither the traffic, the size nor a refusal. `:too_many_bytes`, and that a refusal fills no buffer, are tested on examples.

@@ -38,7 +38,7 @@ pub fn survey(request: Request) -> Survey fails Problem {
   claim never panics
   claim terminates
 
-  all = partitions.all(request.passes)
+  all = partitions.all(request.passes, request.reads, request.mesh.attributes)
 
   // Most sets are in several partitions, and each is only searched once.
   sets = Set.of(all.flat_map(partition => partition.sets)).keys()

@@ -1,31 +1,65 @@
-fn drawn(draws: [u32]) -> List<Pass> {
-  draws.map(count => Pass { name: "p", reads: [], draws: count })
+const attributes: List<Attribute> = [4, 4, 4, 4, 4, 4, 8, 4, 4].map(size => {
+  Attribute { name: "a", size: u32(size), alignment: 4, bytes: [] }
+})
+
+// Each pass is given as its draws and the attributes that it reads.
+fn divided(passes: [(u32, List<Size>)]) -> List<List<List<Size>>> {
+  drawn = passes.map(((draws, _)) => Pass { name: "p", reads: [], draws })
+  all(drawn, passes.map(pass => pass.1), attributes).map(partition => partition.sets)
 }
 
-test "three passes can be divided in five ways" {
-  expect all(drawn([1, 1, 1])).map(partition => partition.sets)
+// Returns the division with the most sets.
+fn finest(passes: [(u32, List<Size>)]) -> List<List<Size>> {
+  divided(passes).max_by(sets => sets.size) else panic("there's always a division")
+}
+
+test "three passes can be divided in five ways, even if they read the same" {
+  expect divided([(1, []), (1, []), (1, [])])
     == [[[0, 1, 2]], [[0, 1], [2]], [[0, 2], [1]], [[0], [1, 2]], [[0], [1], [2]]]
 }
 
 test "up to six passes are divided in every way, and more in as many ways as six" {
   count = each(0..9)
-  passes = drawn(List.filled(count, u32(1)))
-  found = all(passes)
+  found = divided(List.filled_by(count, pass => (u32(1), List.filled(1, pass))))
   expect found.size == [1, 1, 2, 5, 15, 52, 203, 203, 203][count]
-  expect Set.of(found.map(partition => partition.sets)).size == found.size
-  expect are_complete(passes) == (count <= 6)
+  expect Set.of(found).size == found.size
+  expect are_complete(List.filled(count, Pass { name: "p", reads: [] })) == (count <= 6)
 }
 
-test "the five passes with the most draws move freely, and the earlier pass wins a tie" {
-  found = all(drawn([1, 2, 9, 2, 0, 2, 2, 2]))
-  expect found.any(partition => partition.sets == [[0, 4, 7], [1], [2], [3], [5], [6]])
-  expect found.all(partition => partition.sets[0].has(4) and partition.sets[0].has(7))
+test "of more than six passes, those that read the same move together" {
+  expect divided([(9, [0]), (1, [1]), (1, [0]), (1, [0]), (1, [1]), (1, [0]), (1, [0])])
+    == [[[0, 1, 2, 3, 4, 5, 6]], [[0, 2, 3, 5, 6], [1, 4]]]
 }
 
-test "each pass is in one set, and the passes and sets keep their order" (draws: List<u32>) {
-  for partition in all(drawn(draws)) {
-    expect partition.sets.flatten().sorted() == List.filled_by(draws.size, pass => pass)
-    expect partition.sets.all(set => not set.is_empty() and set.is_sorted())
-    expect partition.sets.is_sorted()
+test "the five groups with the most draws in all move freely" {
+  passes: List<(u32, List<Size>)> = [
+    (3, [0]),
+    (2, [1]),
+    (9, [2]),
+    (5, [3]),
+    (0, [4]),
+    (5, [5]),
+    (2, [1]),
+    (5, [7]),
+  ]
+  expect finest(passes) == [[0, 4], [1, 6], [2], [3], [5], [7]]
+  expect divided(passes).all(sets => sets[0].has(4))
+}
+
+test "a tie goes to fewer bytes, and then to the first attribute that only one group reads" {
+  (loser, winner): (List<Size>, List<Size>) =
+    each(([6], [7]), ([0, 1], [8]), ([6], [5, 8]), ([7, 8], [6]), ([0, 2, 3], [0, 1, 8]))
+  most = u32.max_value()
+  others: List<(u32, List<Size>)> = [(0, []), (most, [0]), (most, [1]), (most, [2]), (most, [3])]
+  expect finest(others + [(1, loser), (1, winner)])[0] == [0, 5]
+  expect finest(others + [(1, winner), (1, loser)])[0] == [0, 6]
+}
+
+test "each pass is in one set, and the passes and sets keep their order" (drawn: List<(u32, u8)>) {
+  passes = drawn.map(((draws, read)) => (draws, List.filled(1, Size(read % attributes.size))))
+  for sets in divided(passes) {
+    expect sets.flatten().sorted() == List.filled_by(passes.size, pass => pass)
+    expect sets.all(set => not set.is_empty() and set.is_sorted())
+    expect sets.is_sorted()
   }
 }

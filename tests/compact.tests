@@ -88,7 +88,7 @@ test "separate sets can fit a device that one plan can't" {
   expect plan_compact(mesh, passes, single, budget: 1000, line_size: 8) fails :no_layout_fits
 }
 
-test "with seven passes, the least drawn stay together and the search isn't complete" {
+test "with seven passes, those that read the same stay together and the search isn't complete" {
   passes = List.filled(6, color) + [shadow]
   planned = plan_compact(square(), passes, device, budget: 1000, line_size: 8)
   expect members(planned) == [[0, 1, 2, 3, 4, 5], [6]]
@@ -136,9 +136,10 @@ test "a search that ran out of steps isn't complete" {
 }
 
 test "a layout that too many passes hide isn't said to be impossible" {
-  // The last two passes have to stay together, and they can't share a layout.
+  // The last two passes are the least drawn, so they stay together. They can't share a layout.
   (mesh, two, limits) = overlapping()
-  passes = List.filled(5, two[0]) + two
+  reads: List<List<Text>> = [[], ["a"], ["b"], ["c"], ["a", "c"]]
+  passes = reads.map(names => Pass { name: "busy", reads: names, draws: 2 }) + two
   expect plan_compact(mesh, passes, limits, budget: 1000) fails :no_layout_found
   expect plan_compact(mesh, passes[1..], limits, budget: 1000).is_complete
 }
