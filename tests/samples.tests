@@ -29,3 +29,23 @@ pub fn square() -> Mesh {
     triangles: [0, 1, 2, 3, 4, 5],
   }
 }
+
+// Returns one triangle, with an attribute for each size and alignment. Each byte of vertex v is v.
+pub fn triangle(formats: [(u32, u32)]) -> Mesh {
+  attributes = List.filled_by(formats.size, index => {
+    (size, alignment) = formats[index]
+    Attribute {
+      name: "a{index}",
+      size,
+      alignment,
+      bytes: List.filled_by(3 * size, at => u8(at / size)),
+    }
+  })
+
+  Mesh { vertex_count: 3, attributes, triangles: [0, 1, 2] }
+}
+
+// Returns a pass that reads these attributes of a `triangle`.
+pub fn reading(indexes: [Int]) -> Pass {
+  Pass { name: "p", reads: indexes.map(index => "a{index}") }
+}

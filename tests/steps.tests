@@ -1,0 +1,38 @@
+// How many steps the searches get, with and without a limit from the caller.
+
+import vertexstreams { Limits, Mesh, Pass, plan, plan_compact }
+import ./samples { device, reading, triangle }
+
+// The default steps find no layout for this, although there is one.
+fn tight_fit() -> (Mesh, List<Pass>, Limits) {
+  passes = [
+    reading([7, 8, 9, 10, 11, 12, 15, 19, 20, 21, 22, 23, 25, 26, 28]),
+    reading([1, 2, 5, 7, 11, 12, 15, 17, 22, 24, 25, 26, 27, 29]),
+    reading([1, 7, 9, 11, 13, 15, 19, 20, 21, 23, 24, 26]),
+    reading([1, 3, 4, 5, 6, 7, 11, 13, 15, 17, 24, 25, 26, 29]),
+    reading([0, 1, 4, 6, 7, 11, 13, 15, 16, 17, 24, 25, 26, 27, 29]),
+  ]
+
+  mesh = triangle(List.filled_by(31, index => (u32(4 * (1 + index % 4)), u32(4))))
+  (mesh, passes, Limits { ..device, max_bindings: 2, max_stride: 128 })
+}
+
+test "with no limit given, a search that has found nothing goes on" {
+  set_time_limit(120s)
+  (mesh, passes, limits) = tight_fit()
+  planned = plan(mesh, passes, limits)
+  expect planned.is_optimal and planned.passes.sum(pass => pass.fetched_bytes()) == 2820
+  expect planned.passes.all(pass => pass.bindings.size == 2)
+}
+
+test "a limit that's given is kept, even if it's the default" {
+  set_time_limit(120s)
+  (mesh, passes, limits) = tight_fit()
+  expect plan(mesh, passes, limits, max_steps: 10_000_000) fails :out_of_steps(10_000_000)
+}
+
+test "a budget that holds the plan gets a result, even if the plan took longer to find" {
+  set_time_limit(120s)
+  (mesh, passes, limits) = tight_fit()
+  expect plan_compact(mesh, passes, limits, budget: 804).size == 804
+}
