@@ -58,7 +58,9 @@ The `index_size` is 2 if all of the pass's indexes are below 65,535, a value tha
 ## How the layout is chosen
 A pass costs its `draws`, times its distinct vertices, times the strides of the buffers that it binds. The planner searches for the layout with the lowest total, and among those for the fewest bindings.
 
-It starts from a plain layout, which puts each attribute, from the largest down, in the first buffer that can take it. The search stops after `max_steps`, which is `plan`'s optional last argument. If it hasn't finished by then, it uses the best layout so far and sets `is_optimal` to false. It fails with `:out_of_steps` only if the plain layout didn't fit and it has found no other. The same input always gives the same plan.
+It starts from a plain layout, which puts each attribute, from the largest down, in the first buffer that can take it. If the search hasn't finished when its steps run out, it uses the best layout so far and sets `is_optimal` to false. It fails with `:out_of_steps` only if the plain layout didn't fit and it has found no other. The same input always gives the same plan.
+
+The limit on steps is `max_steps`, which is `plan`'s optional last argument. If you leave it out, the limit is `default_max_steps`, or 10,000,000. If those steps find no layout at all, you get the answer for a limit of 100,000,000. **A mesh that fits a tight device may still be refused,** and a larger `max_steps` may then find its layout.
 
 These times are from [test/large.stet](test/large.stet), on one core.
 
@@ -147,7 +149,8 @@ These rules hold for every input, and none of them depends on the package testin
 - "Fewer bytes" is by the count in [How the layout is chosen](#how-the-layout-is-chosen), which doesn't model a GPU's caches.
 
 ## What's only tested
-- That a layout is found when the attributes need several buffers but can't have one each. That's tested on drawn cases of up to seven attributes, and of up to 40 where all of them fit loosely in as many buffers as one pass may bind. [REVIEWS.md](REVIEWS.md) has a case of 31 that the default `max_steps` misses.
+- That a layout is found when the attributes need several buffers but can't have one each. That's tested on drawn cases of up to seven attributes, and of up to 40 where all of them fit loosely in as many buffers as one pass may bind.
+- That with no limit given, `plan` answers as it would for 10,000,000 steps, or for 100,000,000 if those find nothing. [test/tight.stet](test/tight.stet) tries drawn meshes that only just fit.
 - That the search finishes, so that `is_optimal` is true. That's tested on drawn cases of up to seven attributes.
 - How good a layout is when the steps run out. [test/quality.stet](test/quality.stet) plans 30 drawn cases of 32 attributes, 8 passes and 4 bindings, and compares each with a layout from simulated annealing. The planner's layouts fetch 4.2% more bytes on average, and 9.2% more at worst. The test fails above 4.5% or 10%. Those aren't bounds: another draw of such cases had one at 16%. With 128 attributes, and 64 passes that each read about ten, one search in ten found nothing better than the plain layout, which fetched 45% to 65% more than annealing's.
 - That merging stays quick on a mesh whose values were picked to collide in its hash table. It sorts them instead.

@@ -11,7 +11,7 @@ pub proof fn more_budget_never_hurts(
   small: Int,
   large: Int,
   line_size: Int,
-  max_steps: Size,
+  max_steps: Size?,
 ) {
   require small <= large
   claim if plan_compact(mesh, passes, limits, small, line_size, max_steps) returns tight {
@@ -28,7 +28,7 @@ pub fn refusal_gives_least_budget(
   budget: Int,
   other: Int,
   line_size: Int,
-  max_steps: Size,
+  max_steps: Size?,
 ) -> Bool {
   claim result
 

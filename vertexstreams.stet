@@ -18,7 +18,7 @@ import ./src/proofs/verdicts
 import ./src/proposals
 import ./src/refusals
 import ./src/rules
-import ./src/search
+import ./src/steps
 
 pub type Attribute = inputs.Attribute
 pub type Mesh = inputs.Mesh
@@ -37,12 +37,13 @@ pub type PassPlace = outputs.PassPlace
 pub type Problem = problem.Problem
 
 // This is roughly 0.2 s of searching for eight passes. A step takes longer with more of them.
-pub const default_max_steps = 10_000_000
+pub const default_max_steps = steps.default_limit
 
 // Packs a mesh into the buffers from which its passes fetch the fewest bytes, and gives each pass
 // its own bindings and triangle list. The search for that layout gives up after `max_steps`, and
-// then uses the best one that it has found.
-pub fn plan(mesh: Mesh, passes: [Pass], limits: Limits, max_steps: Size = default_max_steps) -> Plan
+// then uses the best one that it has found. With no limit given, it has `default_max_steps`, or ten
+// times as many if those find no layout at all.
+pub fn plan(mesh: Mesh, passes: [Pass], limits: Limits, max_steps: Size? = none) -> Plan
     fails Problem {
   claim if succeeds { rules.fits_device(result, mesh, limits) }
   claim if succeeds { rules.stores_its_sources(result, mesh, passes) }
@@ -57,11 +58,12 @@ pub fn plan(mesh: Mesh, passes: [Pass], limits: Limits, max_steps: Size = defaul
   }
 
   // Malformed input is refused for being so, and any other only for one of three reasons.
+  spec last_limit = max_steps else (10 * default_max_steps)
   claim inputs.are_valid(mesh, passes, limits)
     == (succeeds
       or fails :no_layout_fits
       or fails :too_many_bytes
-      or fails :out_of_steps(max_steps))
+      or fails :out_of_steps(last_limit))
   claim if fails :no_layout_fits { alternatives.none_fits(mesh, passes, limits) }
   claim if fails :too_many_bytes { refusals.is_huge(mesh, passes, limits) }
 
@@ -83,7 +85,7 @@ pub fn plan(mesh: Mesh, passes: [Pass], limits: Limits, max_steps: Size = defaul
   puzzle = posing.puzzle_for(mesh, passes, reads, limits, merged) else fail :too_many_bytes
   proof acceptance.room_is_enough(puzzle, mesh, passes, limits)
   proof verdicts.one_buffer_is_enough(puzzle, mesh, passes, limits)
-  division = search.divide(puzzle, max_steps) catch reason {
+  division = steps.divide(puzzle, max_steps) catch reason {
     prove if reason is :no_layout_fits { alternatives.none_fits(mesh, passes, limits) } by {
       verdicts.no_alternative_fits(puzzle, mesh, passes, limits)
     }
@@ -111,7 +113,7 @@ pub fn plan_compact(
   limits: Limits,
   budget: Int,
   line_size: Int = 64,
-  max_steps: Size = default_max_steps,
+  max_steps: Size? = none,
 ) -> CompactPlan fails Problem {
   claim if succeeds {
     result.size == compact_rules.size(result) and result.size <= budget

@@ -6,7 +6,7 @@ import ./inputs { Limits, Mesh, Pass }
 import ./numbering { Classes, Merged }
 import ./posing
 import ./problem { Problem }
-import ./search
+import ./steps
 import ./traffic
 
 // The checked input to a compact plan. The budget is left out, so that it can't change what's
@@ -17,7 +17,7 @@ pub data Request {
   reads: [List<Size>],  // The indexes of each pass's attributes.
   limits: Limits,
   line_size: Int,
-  max_steps: Size,
+  max_steps: Size?,
 }
 
 pub spec fn Request.is_valid(self) -> Bool {
@@ -123,7 +123,16 @@ pub fn for_set(members: [Size], request: Request, classes: Classes) -> Candidate
 
     limits = Limits { ..request.limits, max_buffers }
     puzzle = posing.puzzle_for(mesh, passes, reads, limits, merged) else fail :too_many_bytes
-    division = search.divide(puzzle, request.max_steps) catch reason {
+
+    // The plan for all the passes gets the steps that `plan` gives it, so that it's never missed.
+    is_whole_plan = members.size == request.passes.size and limits == request.limits
+    max_steps: Size? = if is_whole_plan {
+      request.max_steps
+    } else {
+      request.max_steps else steps.default_limit
+    }
+
+    division = steps.divide(puzzle, max_steps) catch reason {
       if reason is :out_of_steps(_) { is_complete = false }
       continue
     }

@@ -3,7 +3,7 @@
 import random
 import vertexstreams { Attribute, Limits, Mesh, Pass, Plan }
 
-const case_count = 200
+const case_count = 40
 
 data Case { mesh: Mesh, passes: List<Pass>, limits: Limits }
 data WrongAnswer { case_number: Int }

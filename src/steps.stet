@@ -1,0 +1,36 @@
+// Decides how many steps a search gets when the caller gives no limit.
+
+import ./first_fit
+import ./groups
+import ./problem { Problem }
+import ./puzzle { Puzzle }
+import ./rivals { Rival }
+import ./search { Division }
+
+pub const default_limit = 10_000_000
+
+// A refusal is worse than a wait, so this is the limit if the default finds no layout at all.
+pub const extended_limit = 10 * default_limit
+
+// Searches within the limit, if there is one, and otherwise within those above.
+pub fn divide(puzzle: Puzzle, max_steps: Size?) -> Division fails Problem {
+  claim if succeeds { groups.keep_to_limits(result.groups, puzzle) }
+  claim if succeeds and result.is_optimal { groups.are_unbeaten(result.groups, puzzle) }
+  claim if fails :no_layout_fits {
+    every rival: Rival { not rival.is_legal(puzzle) }
+  }
+
+  claim if fails :out_of_steps(_) {
+    not (first_fit.has_room(puzzle) or first_fit.fits_one_buffer(puzzle))
+  }
+
+  spec last_limit = max_steps else extended_limit
+  claim succeeds or fails :no_layout_fits or fails :out_of_steps(last_limit)
+  claim never panics
+  claim terminates
+
+  if max_steps is some(limit) { return search.divide(puzzle, limit) }
+  search.divide(puzzle, default_limit) catch :out_of_steps(_) {
+    search.divide(puzzle, extended_limit)
+  }
+}
