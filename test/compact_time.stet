@@ -1,0 +1,117 @@
+// Checks that `plan_compact` takes seconds at most when it's given no step limit.
+
+import tasks
+import vertexstreams { Attribute, Limits, Mesh, Pass }
+
+// This counts CPU time, since other scripts run at the same time.
+const time_limit = 5s
+
+const budget = 1_000_000_000
+
+const device = Limits {
+  max_bindings: 8,
+  max_stride: 2048,
+  stride_alignment: 4,
+  offset_alignment: 4,
+}
+
+const tight_packer = Limits { ..device, max_bindings: 16, offset_alignment: 1 }
+
+data Case { title: Text, mesh: Mesh, passes: List<Pass>, limits: Limits }
+
+// A result's total traffic and its size.
+type Cost = (Int, Int)
+
+data WrongResult { title: Text, reason: Text }
+
+fn main() {
+  check_cost(fighter(morph_count: 16, tight_packer), at_most: (4032, 1392))
+  check_cost(fighter(morph_count: 8, tight_packer), at_most: (2368, 612))
+  _ = timed_cost(hashed_reads(attribute_count: 16, pass_count: 100))
+
+  check_exactly(fighter(morph_count: 0, tight_packer), none, (768, 168), is_complete: true)
+  check_exactly(fighter(morph_count: 16, tight_packer), 0, (4032, 1896), is_complete: false)
+}
+
+fn check_exactly(case: Case, max_steps: Size?, cost: Cost, is_complete: Bool) {
+  plan = vertexstreams.plan_compact(case.mesh, case.passes, case.limits, budget, 64, max_steps)
+  if (plan.total_traffic, plan.size) != cost or plan.is_complete != is_complete {
+    fail WrongResult { title: case.title, reason: "it has another result" }
+  }
+}
+
+fn check_cost(case: Case, at_most: Cost) {
+  if timed_cost(case) > at_most {
+    fail WrongResult { title: case.title, reason: "it costs more" }
+  }
+}
+
+fn timed_cost(case: Case) -> Cost {
+  start = Clock.monotonic()
+  cost = tasks.isolated(limits: tasks.Limits { cpu: :total(time_limit) }, () => {
+    plan = vertexstreams.plan_compact(case.mesh, case.passes, case.limits, budget)
+    (plan.total_traffic, plan.size)
+  }) catch tasks.StopReport(_) {
+    fail WrongResult { title: case.title, reason: "it took over {time_limit}" }
+  }
+
+  Console.print("{case.title}: traffic {cost.0}, size {cost.1}, in {Clock.monotonic() - start}")
+  cost
+}
+
+fn fighter(morph_count: Size, limits: Limits) -> Case {
+  var attributes: List<Attribute> = [
+    attribute("position", 6, 2),
+    attribute("joints", 4, 1),
+    attribute("weights", 4, 1),
+    attribute("normal", 3, 1),
+    attribute("tangent", 4, 1),
+    attribute("uv", 4, 2),
+    attribute("uv2", 4, 2),
+    attribute("color", 3, 1),
+    attribute("damage", 1, 1),
+  ]
+
+  var skinned: List<Text> = ["position", "joints", "weights"], normals: List<Text> = ["normal"]
+  for morph in 0..morph_count {
+    attributes.extend([attribute("move{morph}", 6, 2), attribute("turn{morph}", 3, 1)])
+    skinned.push("move{morph}")
+    normals.push("turn{morph}")
+  }
+
+  lit = skinned + normals
+  passes: List<Pass> = [
+    Pass { name: "shadow", reads: skinned, draws: 4 },
+    Pass { name: "cutout", reads: skinned + ["uv"] },
+    Pass { name: "outline", reads: lit },
+    Pass { name: "reflection", reads: lit + ["uv", "color"] },
+    Pass { name: "decals", reads: lit + ["uv2", "damage"] },
+    Pass { name: "color", reads: lit + ["tangent", "uv", "uv2", "color", "damage"] },
+  ]
+
+  Case { title: "a fighter with {morph_count} morphs", mesh: triangle(attributes), passes, limits }
+}
+
+fn hashed_reads(attribute_count: Size, pass_count: Size) -> Case {
+  attributes = List.filled_by(attribute_count, at => attribute("a{at}", u32(4 * (1 + at % 4)), 4))
+  passes = List.filled_by(pass_count, index => {
+    var reads = List<Text>()
+    for at, each in attributes {
+      if (((index + 1) * 2_654_435_761) >> (8 + at)) & 1 == 1 { reads.push(each.name) }
+    }
+
+    Pass { name: "p{index}", reads }
+  })
+
+  title = "{attribute_count} attributes in {pass_count} passes"
+  Case { title, mesh: triangle(attributes), passes, limits: device }
+}
+
+fn triangle(attributes: [Attribute]) -> Mesh {
+  Mesh { vertex_count: 3, attributes, triangles: [0, 1, 2] }
+}
+
+// Each byte of vertex v is v.
+fn attribute(name: Str, size: u32, alignment: u32) -> Attribute {
+  Attribute { name, size, alignment, bytes: List.filled_by(3 * size, at => u8(at / size)) }
+}
