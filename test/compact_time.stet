@@ -1,12 +1,14 @@
-// Checks that `plan_compact` takes seconds at most when it's given no step limit.
+// Checks that `plan_compact` takes seconds at most when it's given no step limit, and still does as
+// well as `plan`.
 
+import random
 import tasks
-import vertexstreams { Attribute, Limits, Mesh, Pass }
+import vertexstreams { Attribute, Limits, Mesh, Pass, PassPlan }
 
 // This counts CPU time, since other scripts run at the same time.
 const time_limit = 5s
 
-const budget = 1_000_000_000
+const ample = 1_000_000_000
 
 const device = Limits {
   max_bindings: 8,
@@ -25,28 +27,36 @@ type Cost = (Int, Int)
 data WrongResult { title: Text, reason: Text }
 
 fn main() {
+  var rng = random.new(1)
+  for pass_count in [3, 5, 6, 6, 7, 12, 30, 60] {
+    case = drawn_case(pass_count, edit rng)
+    _ = timed_cost(case, ample)
+    (traffic, size) = cost_of_plan(case)
+    check_cost(case, at_most: (traffic, size), budget: size)
+  }
+
   check_cost(fighter(morph_count: 16, tight_packer), at_most: (4032, 1392))
   check_cost(fighter(morph_count: 8, tight_packer), at_most: (2368, 612))
-  _ = timed_cost(hashed_reads(attribute_count: 16, pass_count: 100))
+  _ = timed_cost(hashed_reads(attribute_count: 16, pass_count: 100), ample)
 
   check_exactly(fighter(morph_count: 0, tight_packer), none, (768, 168), is_complete: true)
   check_exactly(fighter(morph_count: 16, tight_packer), 0, (4032, 1896), is_complete: false)
 }
 
 fn check_exactly(case: Case, max_steps: Size?, cost: Cost, is_complete: Bool) {
-  plan = vertexstreams.plan_compact(case.mesh, case.passes, case.limits, budget, 64, max_steps)
+  plan = vertexstreams.plan_compact(case.mesh, case.passes, case.limits, ample, 64, max_steps)
   if (plan.total_traffic, plan.size) != cost or plan.is_complete != is_complete {
     fail WrongResult { title: case.title, reason: "it has another result" }
   }
 }
 
-fn check_cost(case: Case, at_most: Cost) {
-  if timed_cost(case) > at_most {
+fn check_cost(case: Case, at_most: Cost, budget: Int = ample) {
+  if timed_cost(case, budget) > at_most {
     fail WrongResult { title: case.title, reason: "it costs more" }
   }
 }
 
-fn timed_cost(case: Case) -> Cost {
+fn timed_cost(case: Case, budget: Int) -> Cost {
   start = Clock.monotonic()
   cost = tasks.isolated(limits: tasks.Limits { cpu: :total(time_limit) }, () => {
     plan = vertexstreams.plan_compact(case.mesh, case.passes, case.limits, budget)
@@ -57,6 +67,41 @@ fn timed_cost(case: Case) -> Cost {
 
   Console.print("{case.title}: traffic {cost.0}, size {cost.1}, in {Clock.monotonic() - start}")
   cost
+}
+
+fn cost_of_plan(case: Case) -> Cost {
+  plan = vertexstreams.plan(case.mesh, case.passes, case.limits)
+  var traffic = 0
+  for at, pass in plan.passes { traffic += case.passes[at].draws * traffic_of(pass) }
+  (traffic, plan.buffers.sum(buffer => Int(buffer.bytes.size)))
+}
+
+// A pass uses all of a triangle's vertices, so it touches every line of the buffers that it binds.
+fn traffic_of(pass: PassPlan) -> Int {
+  pass.bindings.sum(binding => (3 * binding.stride).round_up(64))
+}
+
+// Small formats and random reads make many of the searches run out of steps.
+fn drawn_case(pass_count: Size, edit rng: random.Rng) -> Case {
+  attributes = List.filled_by(10 + rng.below(50), at => {
+    alignment = 1 << rng.below(3)
+    attribute("a{at}", u32(alignment * (1 + rng.below(4))), u32(alignment))
+  })
+
+  passes = List.filled_by(pass_count, index => {
+    reads = attributes.filter(_ => rng.below(2) == 0).map(each => each.name)
+    Pass { name: "p{index}", reads, draws: u32(1 + rng.below(4)) }
+  })
+
+  limits = Limits {
+    ..device,
+    max_bindings: u32(2 + rng.below(15)),
+    stride_alignment: u32(4 << rng.below(3)),
+    offset_alignment: u32(1 << rng.below(3)),
+  }
+
+  title = "{attributes.size} drawn attributes in {pass_count} passes"
+  Case { title, mesh: triangle(attributes), passes, limits }
 }
 
 fn fighter(morph_count: Size, limits: Limits) -> Case {

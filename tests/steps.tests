@@ -1,6 +1,7 @@
 // How many steps the searches get, with and without a limit from the caller.
 
-import vertexstreams { Limits, Mesh, Pass, plan, plan_compact }
+import random
+import vertexstreams { Limits, Mesh, Pass, default_max_steps, plan, plan_compact }
 import ./samples { device, reading, triangle }
 
 // The default steps find no layout for this, although there is one.
@@ -35,4 +36,22 @@ test "a budget that holds the plan gets a result, even if the plan took longer t
   set_time_limit(120s)
   (mesh, passes, limits) = tight_fit()
   expect plan_compact(mesh, passes, limits, budget: 804).size == 804
+}
+
+test "nine attributes and six passes get what the whole default for each search gives" {
+  set_time_limit(120s)
+  var rng = random.new(u32(each(0..40)))
+  mesh = triangle(List.filled_by(9, _ => (u32(1 + rng.below(12)), u32(1))))
+  passes =
+    List.filled_by(6, _ => reading(List.filled_by(9, at => at).filter(_ => rng.below(3) > 0)))
+  limits = Limits {
+    ..device,
+    max_bindings: u32(2 + rng.below(8)),
+    stride_alignment: u32(1 << rng.below(6)),
+    offset_alignment: 1,
+  }
+
+  planned = plan_compact(mesh, passes, limits, budget: 1_000_000, line_size: 8)
+  expect planned.is_complete
+  expect planned == plan_compact(mesh, passes, limits, 1_000_000, 8, default_max_steps)
 }
