@@ -18,6 +18,8 @@
 12. No two-byte index is 65,535, which some devices reserve.
 13. Asking for an index buffer never fails.
 14. The order of my passes never decides which of them may have a set of their own.
+15. The same input always gives the same result. No search goes by the clock.
+16. A budget that holds the plan for all my passes gets a result with no more traffic, unless the numbers are too large to count.
 
 ## Other rules
 - `max_bindings` limits the buffers that one pass binds, and `max_buffers` those of the whole mesh, in all of its sets together.
@@ -35,6 +37,8 @@
 - A mesh is refused with `:too_many_bytes` if an Int couldn't count the bytes in one of its buffers, or the bytes or bindings of the worst layout.
 
 ## Other rules of `plan_compact`
+- With no `max_steps`, a set's search that finds nothing within its ration doesn't go on. Only the one for all the passes, with the device's limits, does.
+- A group's size, which breaks ties, counts each attribute that it reads once, without padding.
 - A set doesn't have `is_optimal`, since it may have been planned with fewer buffers than the device allows.
 - The mesh, the passes and the limits are checked before the line size. A negative budget isn't malformed, but every result is over it.
 - It fails with `:too_many_bytes`, whatever the budget, if `plan` would for some set, or if an Int couldn't count the size or traffic of some set or result that it compares, even one that wouldn't have been chosen.

@@ -72,7 +72,7 @@ These times are from [test/large.stet](test/large.stet), on one core.
 | 16 attributes, read at random by 6 passes | 2 ms | finished |
 | 32 attributes, read at random by 8 passes | 0.15 s | stopped |
 
-A step takes longer the more passes there are. With 16 to 32 attributes, the default `max_steps` can take 2 s for 100 passes, and 20 s for 1000. If several passes read the same attributes, it's quicker to plan them as one, with the sum of their `draws`.
+A step takes longer the more passes there are. With 16 to 32 attributes, the default steps can take 2 s for 100 passes, and 30 s for 1000. If several passes read the same attributes, it's quicker to plan them as one, with the sum of their `draws`.
 
 ## Spending a memory budget
 In a plan, all passes share the buffers, so a pass's merged vertices lie scattered through them, and it touches more cache lines than its `fetched_bytes` suggests. `plan_compact` divides the passes into sets, and gives each set its own vertices, if a budget in bytes allows. With the mesh, passes and limits above:
@@ -96,7 +96,7 @@ With a budget of 48 to 63, the passes share one set, and the traffic is 144. Wit
 
 To draw, upload every set's `buffers` and each pass's `index_buffer()`. A pass's bindings and indexes refer to the buffers of its own set.
 
-- **A set** is exactly what `plan` gives for its passes alone, with the device's limits or a lower `max_buffers`. `max_steps`, the optional last argument, limits each of those searches. Sets come in the order of their first pass.
+- **A set** is exactly what `plan` gives for its passes alone, with the device's limits or a lower `max_buffers`. That's with the steps that its search is given, as below. Sets come in the order of their first pass.
 - **The size** is the bytes in all the vertex buffers. Triangle lists and index buffers don't count, here or in the traffic.
 - **A draw's traffic** is the line size times the different lines that it touches. Every buffer starts on a new line. In each buffer that it binds, a draw touches every line that overlaps the stride of a vertex that it uses. The total weighs each pass by its `draws`.
 - **The choice** is the lowest total traffic among the results that are within the budget, and whose sets together keep to `max_buffers`. Ties go to the smaller size, then fewer sets, then fewer buffers. The same input always gives the same result.
@@ -104,12 +104,19 @@ To draw, upload every set's `buffers` and each pass's `index_buffer()`. A pass's
 - **With more,** those that read the same attributes move together, as a group with the sum of their `draws`. With up to six groups, every division of them is considered. Otherwise the five with the most draws move freely, and the others stay together. A tie goes to the group whose attributes' sizes add up to less, and then to the one that reads the first attribute, in the mesh's order, that only one of them reads. So the order of your passes doesn't decide which may have a set of their own.
 - **If nothing fits the device,** it fails with `:no_layout_fits` if the search was complete, and otherwise with `:no_layout_found`. It also refuses malformed input, a line size that isn't a power of two, and numbers too large to count. No buffer is filled until a result has been chosen.
 
-| 100,000 triangles, 9 attributes, 6 passes | Time |
-|-|-|
-| A flat-shaded fighter | 0.4 s |
-| Random values and triangles, picked to be slow | 1.5 to 2 s |
+### Its steps and its time
+It searches up to 63 sets, each with every limit on buffers that could matter. If you give `max_steps`, the optional last argument, each of those searches gets that many.
 
-It searches up to 63 sets, each with every limit on buffers that could matter. On drawn cases, that took up to 0.06 s for nine attributes and 1.3 s for 16, but 100 s for one with 32 attributes and 8 passes. For such a mesh, lower `max_steps`.
+If you don't, **each search gets 4,000,000 steps, divided by the number of attributes that any pass reads and by the number of passes,** rounded down. That's enough to finish every search for up to nine attributes and six passes. The one exception is the search for all the passes with the device's limits, which is just `plan`'s. So a budget that holds `plan`'s buffers gets a result with no more traffic, unless the numbers are too large to count.
+
+| Input | Time |
+|-|-|
+| A flat-shaded fighter: 100,000 triangles, 9 attributes, 6 passes | 0.5 s |
+| The same with random values and triangles, picked to be slow | 1.5 to 2.5 s |
+| One triangle, 41 attributes with morph targets, 6 passes | 1.5 s |
+| One triangle, 16 attributes, read at random by 100 passes | 1.6 s |
+
+It never takes less than `plan` does, which can be 30 s for 1000 passes, and eleven times its usual time if it has to search on. A large `max_steps` can take minutes.
 
 ## What's proved
 These rules hold for every input, and none of them depends on the package testing its own answer. Most are claims in [vertexstreams.stet](vertexstreams.stet).
@@ -133,7 +140,7 @@ These rules hold for every input, and none of them depends on the package testin
 - Each pass is in exactly one set, at the place that's reported. Each set keeps the four rules above for a result of `plan`, and all the sets' buffers together keep to `max_buffers`.
 - Its size, each pass's traffic and the total are those of the buffers, bindings and triangle lists that it has.
 - Its size is at most the budget.
-- Any larger budget also gets a result, with no more total traffic. After `:over_budget`, a budget gets a result if, and only if, it's at least the size that was given. Those two are in [proved.stet](proved.stet).
+- With the same `max_steps`, or with none, any larger budget also gets a result, with no more total traffic. After `:over_budget`, a budget gets a result if, and only if, it's at least the size that was given. Those two are in [proved.stet](proved.stet).
 
 `plan_compact` never panics and always ends. It refuses input as malformed if, and only if, it is. That it finds a result, that it chooses the best, and that it's right when it says `:no_layout_fits` are only tested.
 
@@ -145,7 +152,7 @@ These rules hold for every input, and none of them depends on the package testin
 
 ### Where the proofs stop
 - They assume that memory doesn't run out. A device with a huge `stride_alignment` can make a small mesh need huge buffers, and the program then stops. `plan_compact` only fills buffers that are within its budget.
-- They don't say how long planning takes. `plan_compact` can take minutes, as it did for 16 attributes read at random by 100 passes.
+- They don't say how long planning takes.
 - "Fewer bytes" is by the count in [How the layout is chosen](#how-the-layout-is-chosen), which doesn't model a GPU's caches.
 
 ## What's only tested
@@ -158,3 +165,5 @@ These rules hold for every input, and none of them depends on the package testin
 - That padding is zeros, that an attribute is stored only once and only if it's read, the order of a buffer's fields, and that a pass refers to the first of the stored vertices that look the same to it.
 - `PassPlan.fetched_bytes`.
 - That `plan_compact` finds a result when there is one, and chooses the best; that each set is just what `plan` gives; the order of the sets; `is_complete`; and which refusal it gives for valid input. Those are compared with [a slow model](tests/compact_model.tests) on drawn cases of up to six attributes and 12 passes. Such cases also test that the order of the passes changes neither the traffic, the size nor a refusal. `:too_many_bytes`, and that a refusal fills no buffer, are tested on examples.
+- That with no limit given, `plan_compact` takes under five seconds and does as well as `plan`. [test/compact_time.stet](test/compact_time.stet) tries drawn meshes of up to 59 attributes and 60 passes. That nine attributes and six passes have enough steps is [counted](src/steps.tests), and tried on drawn cases.
+- That a program which uses the package can be released. Its release proves many of these claims again, which takes a minute or two. [slow/release.sh](slow/release.sh) releases both examples above and a larger program. It isn't run by `stet test`, so run it after you change the code or the proofs.

@@ -106,7 +106,9 @@ pub fn plan(mesh: Mesh, passes: [Pass], limits: Limits, max_steps: Size? = none)
 
 // Divides the passes into sets that each have their own vertices, so that their draws touch the
 // fewest cache lines that `budget` bytes of vertex buffers allow. Each set is what `plan` gives for
-// its passes alone, perhaps with fewer buffers, and `max_steps` limits each of those searches.
+// its passes alone, perhaps with fewer buffers, and `max_steps` limits each of those searches. With
+// no limit given, `plan`'s own layout is among them, and each other search gets 4,000,000 steps
+// divided by the attributes that are read and by the passes.
 pub fn plan_compact(
   mesh: Mesh,
   passes: [Pass],

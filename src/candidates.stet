@@ -116,6 +116,7 @@ pub fn for_set(members: [Size], request: Request, classes: Classes) -> Candidate
   passes = request.passes_of(members)
   reads = request.reads_of(members)
   merged = classes.merge(mesh, reads)
+  ration = steps.ration(numbering.union(request.reads).size, request.passes.size)
 
   var outlines = List<Outline>(), is_complete = true
   for max_buffers in buffer_limits(reads, request.limits) {
@@ -126,12 +127,7 @@ pub fn for_set(members: [Size], request: Request, classes: Classes) -> Candidate
 
     // The plan for all the passes gets the steps that `plan` gives it, so that it's never missed.
     is_whole_plan = members.size == request.passes.size and limits == request.limits
-    max_steps: Size? = if is_whole_plan {
-      request.max_steps
-    } else {
-      request.max_steps else steps.default_limit
-    }
-
+    max_steps: Size? = if is_whole_plan { request.max_steps } else { request.max_steps else ration }
     division = steps.divide(puzzle, max_steps) catch reason {
       if reason is :out_of_steps(_) { is_complete = false }
       continue

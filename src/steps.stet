@@ -12,6 +12,15 @@ pub const default_limit = 10_000_000
 // A refusal is worse than a wait, so this is the limit if the default finds no layout at all.
 pub const extended_limit = 10 * default_limit
 
+// This leaves nine attributes and six passes enough to finish any search, as steps.tests works out.
+const rationed_steps = 4_000_000
+
+// Returns the limit for each of a compact plan's many searches. A set is searched about once for
+// each attribute, and a step takes longer with more passes.
+pub fn ration(attribute_count: Size, pass_count: Size) -> Size {
+  rationed_steps / max(attribute_count, 1) / max(pass_count, 1)
+}
+
 // Searches within the limit, if there is one, and otherwise within those above.
 pub fn divide(puzzle: Puzzle, max_steps: Size?) -> Division fails Problem {
   claim if succeeds { groups.keep_to_limits(result.groups, puzzle) }
