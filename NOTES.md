@@ -1,8 +1,5 @@
 # Notes
 
-## Open questions
-**Is it all right that a pass with few vertices sometimes gets four-byte indexes?** The ticket for index buffers gives two-byte indexes to every pass that uses at most 65,535 different vertices. But its indexes number the vertices that are stored for all the passes of its plan or set, so they can be much larger than its own count. In that ticket's case 5, give the last vertex a new position: shadow then uses four vertices, and one of them has the index 89,999. Two bytes would draw the wrong vertex, against rule 1, and the index 65,535 is the one that some devices reserve. So a pass with an index of 65,535 or more gets four-byte indexes, however few vertices it uses. Every other pass gets the size that the ticket asks for. To give these passes two-byte indexes too, the stored vertices would have to be reordered or copied, which changes the plans, and the ticket forbids that.
-
 ## Rules that must always hold
 1. Every pass sees exactly my original attribute bytes at every triangle corner.
 2. Two vertices merge for a pass only when all the attributes that it reads are equal.

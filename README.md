@@ -55,6 +55,8 @@ The `index_size` is 2 if all of the pass's indexes are below 65,535, a value tha
 - If a pass uses more than 65,535 vertices, it gets four-byte indexes.
 - Otherwise it may get either, so **go by `index_size`, and not by `vertex_count`.** Its indexes number the vertices that are stored for all the passes, so a pass that uses only four may still have the index 89,999.
 
+That's usual for the shadow pass of a large flat-shaded mesh, which stores a vertex for each corner: from about 22,000 triangles, shadow gets four-byte indexes however few vertices it uses. A set of its own from `plan_compact` can cure it, since its indexes then number only its own vertices.
+
 ## How the layout is chosen
 A pass costs its `draws`, times its distinct vertices, times the strides of the buffers that it binds. The planner searches for the layout with the lowest total, and among those for the fewest bindings.
 
