@@ -91,6 +91,8 @@ fn ranked_groups(passes: [Pass], reads: [List<Size>], attributes: [Attribute]) -
 
   var groups = Map<List<Size>, Group>()
   for at, set in reads {
+    invariant every _, group in groups { 0 <= group.draws <= at * u32.max_value() }
+
     size = set.sum(index => i128(attributes[index].size))
     groups.get_or_insert(set, Group { reads: set, draws: 0, size }).draws += passes[at].draws
   }
