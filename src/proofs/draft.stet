@@ -99,6 +99,8 @@ proof fn step_unwinds(
 
   after = before.with_item_at(last.item, index)
   prove after.with_item_at(last.item, homeless) == before
+
+  // Taking the last step off leaves the earlier history.
   prove (history + [last])[..history.size] == history
   if index == count {
     totals.unused_buffer_is_empty(puzzle, before, index)
@@ -213,6 +215,8 @@ proof fn price_fits(puzzle: Puzzle, before: [Int], after: [Int], member: Int, in
   }
 
   totals.buffer_fits(puzzle, after, index)
+
+  // The buffer's items fit in its stride, which the device limits.
   prove puzzle.size(before, index) <= puzzle.stride(before, index)
 }
 
@@ -298,6 +302,7 @@ proof fn spare_buffers_add_nothing(puzzle: Puzzle, homes: [Int], count: Int) {
   require puzzle.allows(homes), uses_buffers(homes, count), 0 <= count <= homes.size
   claim unpadded_before(puzzle, homes, count) == puzzle.unpadded_bytes(homes)
 
+  // The spare buffers are empty.
   prove every index in count..homes.size { puzzle.size(homes, index) == 0 } by {
     totals.unused_buffer_is_empty(puzzle, homes, index)
   }

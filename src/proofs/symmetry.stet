@@ -284,6 +284,8 @@ proof fn rival_loses_after_a_move(
   twin = lowest_twin(rival, next, homes.size, puzzle, homes)
   tidying_makes_a_move(rival, twin, next, count, puzzle, homes)
   tidying_keeps_order(rival, twin, next, count, puzzle, homes)
+
+  // The twin's buffer is one of the moves, which are all ruled out.
   prove are_ruled_out(homes.with_item_at(next, min(rival.homes[twin], count)), record, puzzle)
 
   // The tidied rival follows that move, and costs just what the rival does.

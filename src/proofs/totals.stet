@@ -210,8 +210,9 @@ pub proof fn buffer_holds_item(puzzle: Puzzle, homes: [Int], member: Int) {
   require homes.size == puzzle.items.size, 0 <= member < homes.size
   claim puzzle.size(homes, homes[member]) >= puzzle.size_of(member) > 0
 
-  // Without these steps, the search is so long that it fails in a caller's release.
   home = homes[member]
+
+  // The item is one term of the size. Without these steps, the search fails in a caller's release.
   unfold puzzle.size(homes, home)
   sums.term_is_within_sum(puzzle.items.size, member, each => if home_of(homes, each) == home {
     puzzle.size_of(each)
@@ -421,6 +422,7 @@ pub proof fn fetches_fit(puzzle: Puzzle, homes: [Int], pass: Int) {
     )
   }
 
+  // Any one item's room covers the rounding.
   prove rounded(needed, puzzle.limits.stride_alignment) <= puzzle.widest() by {
     cases homes.size == 0
   }
@@ -431,6 +433,7 @@ pub proof fn fetches_fit(puzzle: Puzzle, homes: [Int], pass: Int) {
     stride_is_within_room(puzzle, homes, buffer)
   }
 
+  // The buffers' room adds up to that of the items that are placed.
   prove every buffer in 0..homes.size {
     room(puzzle, homes, buffer) == all.sum(member => if home_of(homes, member) == buffer {
       if home_of(homes, member) == homeless { 0 } else { puzzle.room_of(member) }
@@ -445,6 +448,8 @@ pub proof fn fetches_fit(puzzle: Puzzle, homes: [Int], pass: Int) {
     member => if home_of(homes, member) == homeless { 0 } else { puzzle.room_of(member) },
     buffer => room(puzzle, homes, buffer),
   )
+
+  // A pass fetches no more than every buffer's room.
   prove puzzle.fetched(homes, pass) <= all.sum(buffer => room(puzzle, homes, buffer))
   prove puzzle.fetched(homes, pass) <= puzzle.widest() by {
     // This keeps a caller's search short.
