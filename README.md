@@ -41,7 +41,7 @@ color draws [0, 1, 2, 3, 4, 5] and fetches 48 bytes
   with 2-byte indexes: [0, 0, 1, 0, 2, 0, 3, 0, 4, 0, 5, 0]
 ```
 
-An attribute's `size` is the bytes in one value, and its `alignment` is the bytes in one component, so three floats are 12 and 4.
+An attribute's `size` is the bytes in one value, and its `alignment` is the bytes in one component, so three floats are 12 and 4. A device's `max_bindings` limits the buffers that one pass binds, and its optional `max_buffers` limits those of the whole mesh.
 
 To draw, upload the `bytes` of each of `plan.buffers` once. For each pass, bind the `buffer` of each of its `bindings` with that binding's `stride`, declare each of the binding's `fields` at its `offset`, and draw with the pass's `index_buffer()`: upload its `bytes`, and tell the device its `index_size`.
 
@@ -58,7 +58,7 @@ The `index_size` is 2 if all of the pass's indexes are below 65,535, a value tha
 That's usual for the shadow pass of a large flat-shaded mesh, which stores a vertex for each corner: from about 22,000 triangles, shadow gets four-byte indexes however few vertices it uses. A set of its own from `plan_compact` can cure it, since its indexes then number only its own vertices.
 
 ## How the layout is chosen
-A pass costs its `draws`, times its distinct vertices, times the strides of the buffers that it binds. The planner searches for the layout with the lowest total, and among those for the fewest bindings.
+A pass costs its `draws`, times its distinct vertices, times the strides of the buffers that it binds. The planner searches for the layout with the lowest total, and among those for the fewest bindings. So two meshes with the same attributes and passes may get different layouts.
 
 It starts from a plain layout, which puts each attribute, from the largest down, in the first buffer that can take it. If the search hasn't finished when its steps run out, it uses the best layout so far and sets `is_optimal` to false. It fails with `:out_of_steps` only if the plain layout didn't fit and it has found no other. The same input always gives the same plan.
 
@@ -109,7 +109,7 @@ To draw, upload every set's `buffers` and each pass's `index_buffer()`. A pass's
 ### Its steps and its time
 It searches up to 63 sets, each with every limit on buffers that could matter. If you give `max_steps`, the optional last argument, each of those searches gets that many.
 
-If you don't, **each search gets 4,000,000 steps, divided by the number of attributes that any pass reads and by the number of passes,** rounded down. That's enough to finish every search for up to nine attributes and six passes. The one exception is the search for all the passes with the device's limits, which is just `plan`'s. So a budget that holds `plan`'s buffers gets a result with no more traffic, unless the numbers are too large to count.
+If you don't, **each search gets 4,000,000 steps, divided by the number of attributes that any pass reads and by the number of passes,** rounded down, and doesn't go on if it finds nothing. That's enough to finish every search for up to nine attributes and six passes. The one exception is the search for all the passes with the device's limits, which is just `plan`'s. So a budget that holds `plan`'s buffers gets a result with no more traffic, unless the numbers are too large to count.
 
 | Input | Time |
 |-|-|
