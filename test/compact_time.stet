@@ -4,18 +4,12 @@
 import random
 import tasks
 import vertexstreams { Attribute, Limits, Mesh, Pass, PassPlan }
+import ../tests/samples { corner_numbers, device, float_triangle, triangle, triangle_with }
 
 // This counts CPU time, since other scripts run at the same time.
 const time_limit = 5s
 
 const ample = 1_000_000_000
-
-const device = Limits {
-  max_bindings: 8,
-  max_stride: 2048,
-  stride_alignment: 4,
-  offset_alignment: 4,
-}
 
 const tight_packer = Limits { ..device, max_bindings: 16, offset_alignment: 1 }
 
@@ -83,13 +77,13 @@ fn traffic_of(pass: PassPlan) -> Int {
 
 // Small formats and random reads make many of the searches run out of steps.
 fn drawn_case(pass_count: Size, edit rng: random.Rng) -> Case {
-  attributes = List.filled_by(10 + rng.below(50), at => {
+  mesh = triangle(List.filled_by(10 + rng.below(50), _ => {
     alignment = 1 << rng.below(3)
-    attribute("a{at}", u32(alignment * (1 + rng.below(4))), u32(alignment))
-  })
+    (u32(alignment * (1 + rng.below(4))), u32(alignment))
+  }))
 
   passes = List.filled_by(pass_count, index => {
-    reads = attributes.filter(_ => rng.below(2) == 0).map(each => each.name)
+    reads = mesh.attributes.filter(_ => rng.below(2) == 0).map(each => each.name)
     Pass { name: "p{index}", reads, draws: u32(1 + rng.below(4)) }
   })
 
@@ -100,26 +94,26 @@ fn drawn_case(pass_count: Size, edit rng: random.Rng) -> Case {
     offset_alignment: u32(1 << rng.below(3)),
   }
 
-  title = "{attributes.size} drawn attributes in {pass_count} passes"
-  Case { title, mesh: triangle(attributes), passes, limits }
+  title = "{mesh.attributes.size} drawn attributes in {pass_count} passes"
+  Case { title, mesh, passes, limits }
 }
 
 fn fighter(morph_count: Size, limits: Limits) -> Case {
   var attributes: List<Attribute> = [
-    attribute("position", 6, 2),
-    attribute("joints", 4, 1),
-    attribute("weights", 4, 1),
-    attribute("normal", 3, 1),
-    attribute("tangent", 4, 1),
-    attribute("uv", 4, 2),
-    attribute("uv2", 4, 2),
-    attribute("color", 3, 1),
-    attribute("damage", 1, 1),
+    corner_numbers("position", 6, 2),
+    corner_numbers("joints", 4, 1),
+    corner_numbers("weights", 4, 1),
+    corner_numbers("normal", 3, 1),
+    corner_numbers("tangent", 4, 1),
+    corner_numbers("uv", 4, 2),
+    corner_numbers("uv2", 4, 2),
+    corner_numbers("color", 3, 1),
+    corner_numbers("damage", 1, 1),
   ]
 
   var skinned: List<Text> = ["position", "joints", "weights"], normals: List<Text> = ["normal"]
   for morph in 0..morph_count {
-    attributes.extend([attribute("move{morph}", 6, 2), attribute("turn{morph}", 3, 1)])
+    attributes.extend([corner_numbers("move{morph}", 6, 2), corner_numbers("turn{morph}", 3, 1)])
     skinned.push("move{morph}")
     normals.push("turn{morph}")
   }
@@ -134,14 +128,19 @@ fn fighter(morph_count: Size, limits: Limits) -> Case {
     Pass { name: "color", reads: lit + ["tangent", "uv", "uv2", "color", "damage"] },
   ]
 
-  Case { title: "a fighter with {morph_count} morphs", mesh: triangle(attributes), passes, limits }
+  Case {
+    title: "a fighter with {morph_count} morphs",
+    mesh: triangle_with(attributes),
+    passes,
+    limits,
+  }
 }
 
 fn hashed_reads(attribute_count: Size, pass_count: Size) -> Case {
-  attributes = List.filled_by(attribute_count, at => attribute("a{at}", u32(4 * (1 + at % 4)), 4))
+  mesh = float_triangle(attribute_count)
   passes = List.filled_by(pass_count, index => {
     var reads = List<Text>()
-    for at, each in attributes {
+    for at, each in mesh.attributes {
       if (((index + 1) * 2_654_435_761) >> (8 + at)) & 1 == 1 { reads.push(each.name) }
     }
 
@@ -149,14 +148,5 @@ fn hashed_reads(attribute_count: Size, pass_count: Size) -> Case {
   })
 
   title = "{attribute_count} attributes in {pass_count} passes"
-  Case { title, mesh: triangle(attributes), passes, limits: device }
-}
-
-fn triangle(attributes: [Attribute]) -> Mesh {
-  Mesh { vertex_count: 3, attributes, triangles: [0, 1, 2] }
-}
-
-// Each byte of vertex v is v.
-fn attribute(name: Str, size: u32, alignment: u32) -> Attribute {
-  Attribute { name, size, alignment, bytes: List.filled_by(3 * size, at => u8(at / size)) }
+  Case { title, mesh, passes, limits: device }
 }

@@ -1,7 +1,7 @@
 import vertexstreams {
   Attribute, CompactPlan, Limits, Mesh, Pass, PassPlace, PassSet, plan, plan_compact,
 }
-import ./samples { attribute, color, device, shadow, square, words }
+import ./samples { attribute, color, device, shadow, square, triangle_with, words }
 
 fn members(planned: CompactPlan) -> List<List<Size>> { planned.sets.map(set => set.members) }
 
@@ -70,7 +70,7 @@ test "a set gives up a buffer if the mesh may have too few" {
 fn overlapping() -> (Mesh, List<Pass>, Limits) {
   attributes: List<Attribute> = ["a", "b", "c"].map(name => attribute(name, [1, 2, 3]))
   (
-    Mesh { vertex_count: 3, attributes, triangles: [0, 1, 2] },
+    triangle_with(attributes),
     [Pass { name: "first", reads: ["a", "b"] }, Pass { name: "second", reads: ["b", "c"] }],
     Limits { ..device, max_bindings: 1, max_stride: 8 },
   )

@@ -2,7 +2,7 @@
 
 import random
 import vertexstreams { Limits, Mesh, Pass, default_max_steps, plan, plan_compact }
-import ./samples { device, reading, triangle }
+import ./samples { device, float_triangle, reading, triangle }
 
 // The default steps find no layout for this, although there is one.
 fn tight_fit() -> (Mesh, List<Pass>, Limits) {
@@ -14,8 +14,7 @@ fn tight_fit() -> (Mesh, List<Pass>, Limits) {
     reading([0, 1, 4, 6, 7, 11, 13, 15, 16, 17, 24, 25, 26, 27, 29]),
   ]
 
-  mesh = triangle(List.filled_by(31, index => (u32(4 * (1 + index % 4)), u32(4))))
-  (mesh, passes, Limits { ..device, max_bindings: 2, max_stride: 128 })
+  (float_triangle(31), passes, Limits { ..device, max_bindings: 2, max_stride: 128 })
 }
 
 test "with no limit given, a search that has found nothing goes on" {

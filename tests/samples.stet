@@ -1,4 +1,5 @@
-// The device, passes and mesh that the tests in this folder share.
+// The device, passes and meshes that tests share. This isn't a .tests file, since the scripts in
+// test/ import it too.
 
 import vertexstreams { Attribute, Limits, Mesh, Pass }
 
@@ -30,19 +31,26 @@ pub fn square() -> Mesh {
   }
 }
 
-// Returns one triangle, with an attribute for each size and alignment. Each byte of vertex v is v.
-pub fn triangle(formats: [(u32, u32)]) -> Mesh {
-  attributes = List.filled_by(formats.size, index => {
-    (size, alignment) = formats[index]
-    Attribute {
-      name: "a{index}",
-      size,
-      alignment,
-      bytes: List.filled_by(3 * size, at => u8(at / size)),
-    }
-  })
+// Returns an attribute for one triangle. Each byte of vertex v is v.
+pub fn corner_numbers(name: Str, size: u32, alignment: u32) -> Attribute {
+  Attribute { name, size, alignment, bytes: List.filled_by(3 * size, at => u8(at / size)) }
+}
 
+pub fn triangle_with(attributes: [Attribute]) -> Mesh {
   Mesh { vertex_count: 3, attributes, triangles: [0, 1, 2] }
+}
+
+// Returns one triangle, whose attributes a0, a1 and so on have these sizes and alignments.
+pub fn triangle(formats: [(u32, u32)]) -> Mesh {
+  triangle_with(List.filled_by(formats.size, index => {
+    (size, alignment) = formats[index]
+    corner_numbers("a{index}", size, alignment)
+  }))
+}
+
+// Returns a `triangle` whose attributes are one, two, three and four floats in turn.
+pub fn float_triangle(attribute_count: Size) -> Mesh {
+  triangle(List.filled_by(attribute_count, index => (u32(4 * (1 + index % 4)), u32(4))))
 }
 
 // Returns a pass that reads these attributes of a `triangle`.
