@@ -1,10 +1,11 @@
 import random
+import ./tests/drawn
 
 const roomy = Limits { max_bindings: 8, max_stride: 64, stride_alignment: 1, offset_alignment: 1 }
 
 // A square whose two triangles share an edge. Vertices 1 and 4 are the same apart from their tag,
 // which no pass reads, while 2 and 3 differ in color too.
-fn square() -> Mesh {
+fn tagged_square() -> Mesh {
   Mesh {
     vertex_count: 6,
     attributes: [
@@ -25,7 +26,7 @@ test "a plan, worked by hand" {
   color = Field { attribute: 2, offset: 0 }
   xy_binding = Binding { buffer: 0, stride: 2, fields: [xy] }
   color_binding = Binding { buffer: 1, stride: 1, fields: [color] }
-  expect plan(square(), two_passes(), roomy) == Plan {
+  expect plan(tagged_square(), two_passes(), roomy) == Plan {
     buffers: [
       Buffer { stride: 2, fields: [xy], bytes: [0, 0, 1, 0, 0, 1, 0, 1, 1, 1] },
       Buffer { stride: 1, fields: [color], bytes: [7, 7, 7, 9, 9] },
@@ -50,7 +51,7 @@ test "a plan, worked by hand" {
 }
 
 test "a pass that has to share a buffer is told only of its own fields" {
-  shadow = plan(square(), two_passes(), Limits { ..roomy, max_bindings: 1 }).passes[1]
+  shadow = plan(tagged_square(), two_passes(), Limits { ..roomy, max_bindings: 1 }).passes[1]
   expect shadow.bindings
     == [Binding { buffer: 0, stride: 3, fields: [Field { attribute: 1, offset: 0 }] }]
   expect shadow.fetched_bytes() == 12
@@ -65,7 +66,7 @@ test "a pass's say in the layout is its draws times its merged vertices" {
     Pass { name: "debug", reads: ["tag", "xy", "color"] },
   ]
 
-  planned = plan(square(), passes, Limits { ..roomy, max_bindings: 2 })
+  planned = plan(tagged_square(), passes, Limits { ..roomy, max_bindings: 2 })
   expect planned.passes[..2].map(pass => Int(pass.bindings[0].stride)) == strides
 }
 
@@ -76,19 +77,23 @@ test "floats are compared by their bytes, so the two zeros stay apart and equal 
   }
 
   attribute = Attribute { name: "x", size: 4, alignment: 4, bytes }
-  planned =
-    plan(Mesh { ..square(), attributes: [attribute] }, [Pass { name: "p", reads: ["x"] }], roomy)
+  planned = plan(
+    Mesh { ..tagged_square(), attributes: [attribute] },
+    [Pass { name: "p", reads: ["x"] }],
+    roomy,
+  )
   expect planned.passes[0].triangles == [0, 1, 2, 2, 3, 0]
 }
 
 test "a pass that reads nothing binds nothing, and keeps its collapsed triangles" {
-  planned = plan(square(), [Pass { name: "blind", reads: [] }], Limits { ..roomy, max_bindings: 0 })
+  planned =
+    plan(tagged_square(), [Pass { name: "blind", reads: [] }], Limits { ..roomy, max_bindings: 0 })
   expect planned.buffers == [] and planned.passes[0].bindings == []
   expect planned.passes[0].triangles == [0, 0, 0, 0, 0, 0]
 }
 
 test "a mesh without triangles still gets bindings" {
-  planned = plan(Mesh { ..square(), triangles: [] }, two_passes(), roomy)
+  planned = plan(Mesh { ..tagged_square(), triangles: [] }, two_passes(), roomy)
   expect planned.buffers.all(buffer => buffer.bytes.is_empty())
   expect planned.passes.all(pass => pass.bindings.size == 1 and pass.triangles.is_empty())
 }
@@ -103,7 +108,7 @@ test "limits that nothing can meet are refused" {
     Limits { ..roomy, offset_alignment: 1 << 31 },
   )
 
-  expect plan(square(), two_passes(), limits) fails :no_layout_fits
+  expect plan(tagged_square(), two_passes(), limits) fails :no_layout_fits
 }
 
 test "a search that runs out of steps returns its best layout, and says that it may not be optimal" {
@@ -131,12 +136,12 @@ test "a search that runs out of steps returns its best layout, and says that it 
 }
 
 test "the mesh, the passes and the limits are all checked" {
-  expect plan(Mesh { ..square(), triangles: [0, 1, 6] }, [], roomy) fails :missing_vertex(2)
-  expect plan(square(), [Pass { name: "p", reads: ["uv"] }], roomy) fails :unknown_attribute(
+  expect plan(Mesh { ..tagged_square(), triangles: [0, 1, 6] }, [], roomy) fails :missing_vertex(2)
+  expect plan(tagged_square(), [Pass { name: "p", reads: ["uv"] }], roomy) fails :unknown_attribute(
     "p",
     "uv",
   )
-  expect plan(square(), [], Limits { ..roomy, stride_alignment: 3 }) fails :bad_alignment(3)
+  expect plan(tagged_square(), [], Limits { ..roomy, stride_alignment: 3 }) fails :bad_alignment(3)
 }
 
 type Damage = count(u32) | size(u32) | alignment(u32) | bytes(List<u8>) | triangles(List<u32>)
@@ -146,7 +151,7 @@ test "no damage to a mesh, and no odd limit, causes a panic" (
   limits: Limits?,
   draws: u32,
 ) {
-  var mesh = square()
+  var mesh = tagged_square()
   for damage in damages {
     match damage {
       :count(count) => mesh.vertex_count = count
@@ -164,21 +169,6 @@ test "no damage to a mesh, and no odd limit, causes a panic" (
   }
 
   expect is_within_limits(planned, mesh, limits else roomy)
-}
-
-// Each attribute has only a few different values, so that many vertices are partly or wholly equal.
-fn random_mesh(edit rng: random.Rng) -> Mesh {
-  vertex_count = 1 + rng.below(20)
-  attributes = List.filled_by(1 + rng.below(6), index => {
-    alignment = 1 << rng.below(4)
-    size = alignment * (1 + rng.below(4))
-    palette = List.filled_by(1 + rng.below(3), _ => List.filled_by(size, _ => u8(rng.below(256))))
-    bytes = List.filled_by(vertex_count, _ => palette[rng.below(palette.size)]).flatten()
-    Attribute { name: "a{index}", size: u32(size), alignment: u32(alignment), bytes }
-  })
-
-  triangles = List.filled_by(3 * rng.below(10), _ => u32(rng.below(vertex_count)))
-  Mesh { vertex_count: u32(vertex_count), attributes, triangles }
 }
 
 // Returns what a shader is given for one index, by following the bindings as a GPU would.
@@ -241,12 +231,9 @@ fn is_within_limits(planned: Plan, mesh: Mesh, limits: Limits) -> Bool {
 
 test "every plan keeps the bytes, merges just the equal vertices and fits the device" (seed: u32) {
   var rng = random.new(seed)
-  mesh = random_mesh(edit rng)
+  mesh = drawn.mesh_with_repeats([1, 2, 4, 8], max_components: 4, max_values: 3, edit rng)
   names = mesh.attributes.map(attribute => attribute.name)
-  passes = List.filled_by(rng.below(5), index => {
-    Pass { name: "p{index}", reads: names.filter(_ => rng.below(2) == 0), draws: u32(rng.below(4)) }
-  })
-
+  passes = drawn.passes(rng.below(5), mesh, edit rng)
   limits = Limits {
     max_bindings: u32(1 + rng.below(4)),
     max_stride: u32(32 + rng.below(40)),
@@ -306,12 +293,12 @@ test "a plan whose costs an Int can't count is refused" {
   // Each of the passes would fetch 2^31 bytes for each vertex, about 2^32 times over.
   wide = Limits { ..roomy, max_stride: 1 << 31, stride_alignment: 1 << 31 }
   passes = two_passes().map(pass => Pass { ..pass, draws: u32.max_value() })
-  expect plan(square(), passes, wide) fails :too_many_bytes
+  expect plan(tagged_square(), passes, wide) fails :too_many_bytes
 }
 
 test "a device with a buffer for each attribute gets a plan, even with no steps" {
   limits = Limits { ..roomy, max_bindings: 2, max_buffers: 3, max_stride: 2 }
-  expect plan(square(), two_passes(), limits, max_steps: each(0, 27)).buffers.size == 2
+  expect plan(tagged_square(), two_passes(), limits, max_steps: each(0, 27)).buffers.size == 2
 }
 
 test "a tight fit that there are no steps to find isn't said to be impossible" {
@@ -333,12 +320,8 @@ fn sparse_case(
   rarity: Int,
   edit rng: random.Rng,
 ) -> (Mesh, List<Pass>) {
-  attributes = List.filled_by(attribute_count, index => {
-    size = 4 + 4 * rng.below(4)
-    Attribute { name: "a{index}", size: u32(size), alignment: 4, bytes: List.filled(size, u8(0)) }
-  })
-
-  names = attributes.map(attribute => attribute.name)
+  mesh = drawn.float_point(attribute_count, edit rng)
+  names = mesh.attributes.map(attribute => attribute.name)
   passes = List.filled_by(pass_count, index => {
     Pass {
       name: "p{index}",
@@ -347,7 +330,7 @@ fn sparse_case(
     }
   })
 
-  (Mesh { vertex_count: 1, attributes, triangles: [0, 0, 0] }, passes)
+  (mesh, passes)
 }
 
 test "a mesh that fits in one buffer gets a plan, though the search meets only dead ends" {

@@ -4,7 +4,8 @@
 // shares no code with the planner.
 
 import random
-import vertexstreams { Attribute, Limits, Mesh, Pass }
+import vertexstreams { Limits, Mesh, Pass }
+import ../tests/samples
 
 const case_count = 30
 const attribute_count = 32
@@ -12,12 +13,7 @@ const pass_count = 8
 
 // Every size is a multiple of the alignments, and all of them fit in one stride. So a division has
 // no padding, and only `max_bindings` can rule it out.
-const device = Limits {
-  max_bindings: 4,
-  max_stride: 2048,
-  stride_alignment: 4,
-  offset_alignment: 4,
-}
+const four_bindings = Limits { ..samples.device, max_bindings: 4 }
 
 // How much more than annealing's layout the planner's may fetch, in percent. The planner measures
 // 4.2 and 9.2. With no limit on its detours, it would measure 8.5 and 19.4.
@@ -42,7 +38,7 @@ fn main() {
       readers: List.filled_by(attribute_count, _ => u32(1 + rng.below((1 << pass_count) - 1))),
     }
 
-    plan = vertexstreams.plan(drawn.mesh(), drawn.passes(), device)
+    plan = vertexstreams.plan(drawn.mesh(), drawn.passes(), four_bindings)
     fetched = plan.passes.sum(pass => pass.fetched_bytes())
     excess = 100.0 * (F64(fetched) / F64(drawn.anneal(edit rng)) - 1.0)
     mean_excess += excess / F64(case_count)
@@ -59,14 +55,7 @@ fn main() {
 }
 
 // The mesh has one vertex, so that a pass fetches just the sum of its strides.
-fn Case.mesh(self) -> Mesh {
-  attributes = List.filled_by(attribute_count, index => {
-    size = @sizes[index]
-    Attribute { name: "a{index}", size: u32(size), alignment: 4, bytes: List.filled(size, u8(0)) }
-  })
-
-  Mesh { vertex_count: 1, attributes, triangles: [0, 0, 0] }
-}
+fn Case.mesh(self) -> Mesh { samples.point(@sizes) }
 
 fn Case.passes(self) -> List<Pass> {
   List.filled_by(pass_count, pass => {
@@ -118,7 +107,7 @@ fn Case.fetched_bytes(self, homes: [Int]) -> Int? {
       bytes += is_bound * stride
     }
 
-    if bindings > device.max_bindings { return none }
+    if bindings > four_bindings.max_bindings { return none }
   }
 
   bytes

@@ -2,6 +2,7 @@
 
 import random
 import vertexstreams { Attribute, Limits, Mesh, Pass, Plan }
+import ../tests/drawn
 
 const case_count = 40
 
@@ -46,13 +47,9 @@ fn Case.plan_with_no_limit(self) -> Plan? {
 // Deals the attributes among three buffers. Each pass reads from two, and the stride is just
 // enough.
 fn tight_case(edit rng: random.Rng) -> Case {
-  attributes = List.filled_by(32 + rng.below(17), index => {
-    size = 4 + 4 * rng.below(4)
-    Attribute { name: "a{index}", size: u32(size), alignment: 4, bytes: List.filled(size, u8(0)) }
-  })
-
+  mesh = drawn.float_point(32 + rng.below(17), edit rng)
   var buffers = List.filled(3, List<Attribute>())
-  for attribute in attributes { buffers[rng.below(3)].push(attribute) }
+  for attribute in mesh.attributes { buffers[rng.below(3)].push(attribute) }
   passes = List.filled_by(4 + rng.below(4), index => {
     skipped = rng.below(3)
     bound = buffers[(skipped + 1) % 3] + buffers[(skipped + 2) % 3]
@@ -62,7 +59,7 @@ fn tight_case(edit rng: random.Rng) -> Case {
   var max_stride = 0
   for buffer in buffers { max_stride = max(max_stride, buffer.sum(each => each.size)) }
   Case {
-    mesh: Mesh { vertex_count: 1, attributes, triangles: [0, 0, 0] },
+    mesh,
     passes,
     limits: Limits {
       max_bindings: 2,

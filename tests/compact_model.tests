@@ -1,32 +1,16 @@
 // Compares `plan_compact` with a slow model that's written from its rules, and only calls `plan`.
 
 import random
-import vertexstreams {
-  Attribute, CompactPlan, Limits, Mesh, Pass, PassPlan, Plan, plan, plan_compact,
-}
+import vertexstreams { CompactPlan, Limits, Mesh, Pass, PassPlan, Plan, plan, plan_compact }
+import ./drawn
 
 data Case { mesh: Mesh, passes: List<Pass>, limits: Limits, line_size: Int, max_steps: Size }
 
-// Each attribute has only a few different values, so that passes merge different vertices.
 fn random_case(edit rng: random.Rng) -> Case {
-  vertex_count = 1 + rng.below(20)
-  attributes = List.filled_by(1 + rng.below(6), index => {
-    alignment = 1 << rng.below(3)
-    size = alignment * (1 + rng.below(3))
-    palette = List.filled_by(1 + rng.below(4), _ => List.filled_by(size, _ => u8(rng.below(256))))
-    bytes = List.filled_by(vertex_count, _ => palette[rng.below(palette.size)]).flatten()
-    Attribute { name: "a{index}", size: u32(size), alignment: u32(alignment), bytes }
-  })
-
-  names = attributes.map(attribute => attribute.name)
-  passes = List.filled_by(rng.below(13), index => {
-    Pass { name: "p{index}", reads: names.filter(_ => rng.below(2) == 0), draws: u32(rng.below(4)) }
-  })
-
-  triangles = List.filled_by(3 * rng.below(10), _ => u32(rng.below(vertex_count)))
+  mesh = drawn.mesh_with_repeats([1, 2, 4], max_components: 3, max_values: 4, edit rng)
   Case {
-    mesh: Mesh { vertex_count: u32(vertex_count), attributes, triangles },
-    passes,
+    mesh,
+    passes: drawn.passes(rng.below(13), mesh, edit rng),
     limits: Limits {
       max_bindings: u32(1 + rng.below(4)),
       max_stride: u32(12 + rng.below(30)),

@@ -57,3 +57,13 @@ pub fn float_triangle(attribute_count: Size) -> Mesh {
 pub fn reading(indexes: [Int]) -> Pass {
   Pass { name: "p", reads: indexes.map(index => "a{index}") }
 }
+
+// Returns a mesh with a single vertex, whose attributes a0, a1 and so on have these sizes.
+pub fn point(sizes: [Int]) -> Mesh {
+  attributes = List.filled_by(sizes.size, index => {
+    size = sizes[index]
+    Attribute { name: "a{index}", size: u32(size), alignment: 4, bytes: List.filled(size, u8(0)) }
+  })
+
+  Mesh { vertex_count: 1, attributes, triangles: [0, 0, 0] }
+}
