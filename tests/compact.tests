@@ -1,3 +1,5 @@
+// Tests `plan_compact` on examples. compact_model.tests has the drawn cases.
+
 import vertexstreams {
   Attribute, CompactPlan, Limits, Mesh, Pass, PassPlace, PassSet, plan, plan_compact,
 }

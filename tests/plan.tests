@@ -1,5 +1,8 @@
+// Tests `plan` on examples, and on drawn meshes by following its bindings as a GPU would.
+
 import random
-import ./tests/drawn
+import vertexstreams { Attribute, Binding, Buffer, Field, Limits, Mesh, Pass, PassPlan, Plan, plan }
+import ./drawn
 
 const roomy = Limits { max_bindings: 8, max_stride: 64, stride_alignment: 1, offset_alignment: 1 }
 
