@@ -9,6 +9,11 @@ const color = 1
 
 // Pass 0 fetches 100 vertices and reads both items. Pass 1 fetches 10 and reads only the position.
 fn with_color_placed(limits: Limits) -> Draft {
+  // Nothing proves a test's calls, so these stand for what `Puzzle.new` and `place` require: the
+  // alignments suit the items, and the color has room.
+  require limits.stride_alignment == 8 and limits.offset_alignment == 4
+  require limits.max_stride >= 8 and limits.max_bindings > 0 and limits.max_buffers != 0
+
   items = [
     Item { footprint: Footprint { size: 12, alignment: 4 }, readers: [0, 1] },
     Item { footprint: Footprint { size: 4, alignment: 4 }, readers: [0] },
