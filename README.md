@@ -167,5 +167,5 @@ These rules hold for every input, and none of them depends on the package testin
 - That padding is zeros, that an attribute is stored only once and only if it's read, the order of a buffer's fields, and that a pass refers to the first of the stored vertices that look the same to it.
 - `PassPlan.fetched_bytes`.
 - That `plan_compact` finds a result when there is one, and chooses the best; that each set is just what `plan` gives; the order of the sets; `is_complete`; and which refusal it gives for valid input. Those are compared with [a slow model](tests/compact_model.tests) on drawn cases of up to six attributes and 12 passes. Such cases also test that the order of the passes changes neither the traffic, the size nor a refusal. `:too_many_bytes`, and that a refusal fills no buffer, are tested on examples.
-- That with no limit given, `plan_compact` is quick and does as well as `plan`. [test/compact_time.stet](test/compact_time.stet) allows five seconds each for drawn meshes of up to 59 attributes and 60 passes. That nine attributes and six passes have enough steps is [counted](src/steps.tests), and tried on drawn cases.
+- That with no limit given, `plan_compact` is quick and does as well as `plan`. [test/compact_time.stet](test/compact_time.stet) allows five seconds each for drawn meshes of up to 59 attributes and 60 passes, and [test/compact_quality.stet](test/compact_quality.stet) checks their traffic. That nine attributes and six passes have enough steps is [counted](src/steps.tests), and tried on drawn cases.
 - That a program which uses the package can be released. Its release proves many of these claims again, which takes a minute or two. [slow/release.sh](slow/release.sh) releases both examples above and a larger program. It isn't run by `stet test`, so run it after you change the code or the proofs.

@@ -1,7 +1,6 @@
 // Times the planner on large inputs, and checks every corner of what it returns.
 //
-// slow/release.sh copies this file into a program of its own, so it can't import the tests'
-// helpers.
+// slow/release.sh copies this file into another program, so it can't import the tests' helpers.
 
 import random
 import vertexstreams { Attribute, Buffer, IndexBuffer, Limits, Mesh, Pass, PassPlan, Plan }

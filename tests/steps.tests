@@ -2,6 +2,7 @@
 
 import random
 import vertexstreams { Limits, Mesh, Pass, default_max_steps, plan, plan_compact }
+import ./long_searches { fighter, tight_packer }
 import ./samples { device, float_triangle, reading, triangle }
 
 // The default steps find no layout for this, although there is one.
@@ -53,4 +54,15 @@ test "nine attributes and six passes get what the whole default for each search 
   planned = plan_compact(mesh, passes, limits, budget: 1_000_000, line_size: 8)
   expect planned.is_complete
   expect planned == plan_compact(mesh, passes, limits, 1_000_000, 8, default_max_steps)
+}
+
+test "a fighter with no morph targets is searched in full within the ration" {
+  planned = fighter(morph_count: 0, tight_packer).plan_compact()
+  expect planned.total_traffic == 768 and planned.size == 168 and planned.is_complete
+}
+
+test "a limit that's given takes the place of the ration" {
+  set_time_limit(120s)
+  planned = fighter(morph_count: 16, tight_packer).plan_compact(max_steps: 0)
+  expect planned.total_traffic == 4032 and planned.size == 1896 and not planned.is_complete
 }
