@@ -3,7 +3,7 @@
 import vertexstreams {
   Attribute, CompactPlan, Limits, Mesh, Pass, PassPlace, PassSet, plan, plan_compact,
 }
-import ./samples { attribute, color, device, shadow, square, triangle_with, words }
+import ./samples { attribute, color, corner_numbers, device, shadow, square, triangle_with, words }
 
 fn members(planned: CompactPlan) -> List<List<Size>> { planned.sets.map(set => set.members) }
 
@@ -50,6 +50,20 @@ test "lines are 64 bytes unless given, and then one buffer beats two" {
   planned = plan_compact(square(), [shadow, color], device, budget: 1000)
   expect strides(planned) == [[8]] and traffics(planned) == [64, 64]
   expect planned.size == 48 and planned.total_traffic == 320
+}
+
+test "with lines of one byte, a pass's traffic is the bytes that it fetches" {
+  planned = plan_compact(square(), [shadow, color], device, budget: 1000, line_size: 1)
+  expect strides(planned) == [[4, 4]] and traffics(planned) == [16, 48]
+  expect planned.sets[0].passes.map(pass => pass.fetched_bytes()) == [16, 48]
+  expect planned.size == 48 and planned.total_traffic == 112
+}
+
+test "a pass with no draws has a traffic, which doesn't count toward the total" {
+  idle = Pass { ..shadow, draws: 0 }
+  planned = plan_compact(square(), [idle, color], device, budget: 1000, line_size: 8)
+  expect strides(planned) == [[8]] and traffics(planned) == [32, 48]
+  expect planned.size == 48 and planned.total_traffic == 48 and planned.is_complete
 }
 
 test "a set gives up a buffer if the mesh may have too few" {
@@ -133,6 +147,22 @@ test "of seven groups with equal draws, the one that reads the fewest bytes may 
   expect planned.size == 184 and planned.total_traffic == 304
 }
 
+test "in a tie between groups, each attribute counts once and without padding" {
+  wide = ["a", "b", "c", "d", "e", "z"].map(name => corner_numbers(name, 4, 4))
+  narrow = ["x", "y"].map(name => Attribute { name, size: 1, alignment: 1, bytes: [0, 0, 0] })
+  var passes = ["a", "b", "c", "d"].map(name => Pass { name, reads: [name], draws: 2 }) + [
+    Pass { name: "loser", reads: ["z"] },
+    Pass { name: "winner", reads: ["x", "y", "x", "y", "x"] },
+    Pass { name: "idle", reads: ["e"], draws: 0 },
+  ]
+
+  (is_reversed, winner): (Bool, Size) = each((false, 5), (true, 1))
+  if is_reversed { passes.reverse() }
+  planned = plan_compact(triangle_with(wide + narrow), passes, device, budget: 1000, line_size: 4)
+  expect planned.sets.size == 2 and members(planned).has([winner])
+  expect traffics(planned)[winner] == 8 and planned.size == 80 and planned.total_traffic == 116
+}
+
 test "a search that ran out of steps isn't complete" {
   expect not plan_compact(square(), [shadow, color], device, budget: 1000, max_steps: 0).is_complete
 }
@@ -171,6 +201,18 @@ test "buffers that are too large for the budget are never filled" {
 test "no passes need no sets" {
   expect plan_compact(square(), [], device, budget: 0, line_size: 8)
     == CompactPlan { sets: [], passes: [], size: 0, total_traffic: 0, is_complete: true }
+}
+
+test "even no passes are over a negative budget" {
+  mesh = each(square(), Mesh { ..square(), triangles: [] })
+  expect plan_compact(mesh, [], device, budget: -1) fails :over_budget(0)
+}
+
+test "a mesh with no triangles needs no budget" {
+  planned = plan_compact(Mesh { ..square(), triangles: [] }, [shadow, color], device, budget: 0)
+  expect strides(planned) == [[8]] and planned.sets[0].buffers[0].bytes.is_empty()
+  expect traffics(planned) == [0, 0] and planned.total_traffic == 0
+  expect planned.size == 0 and planned.is_complete
 }
 
 test "a line size has to be a power of two" {

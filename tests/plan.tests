@@ -3,6 +3,7 @@
 import random
 import vertexstreams { Attribute, Binding, Buffer, Field, Limits, Mesh, Pass, PassPlan, Plan, plan }
 import ./drawn
+import ./samples { device, square }
 
 const roomy = Limits { max_bindings: 8, max_stride: 64, stride_alignment: 1, offset_alignment: 1 }
 
@@ -51,6 +52,26 @@ test "a plan, worked by hand" {
     sources: [0, 1, 2, 3, 5],
     is_optimal: true,
   }
+}
+
+test "vertices are stored in the order that the triangles first use them" {
+  mesh = Mesh { ..square(), triangles: [5, 4, 3, 3, 1, 0] }
+  planned = plan(mesh, [samples.shadow, samples.color], device)
+  expect planned.sources == [5, 4, 3, 1, 0]
+  expect planned.buffers.map(buffer => Int(buffer.stride)) == [4, 4]
+  expect planned.passes.map(pass => pass.triangles) == [[0, 1, 2, 2, 1, 4], [0, 1, 2, 2, 3, 4]]
+  expect planned.passes.map(pass => pass.fetched_bytes()) == [16, 40]
+}
+
+test "passes may share a name, and one may name an attribute twice" {
+  passes = [
+    Pass { name: "p", reads: ["position", "position"] },
+    Pass { name: "p", reads: ["shade"] },
+  ]
+  planned = plan(square(), passes, device)
+  expect planned.passes.all(pass => pass.bindings.size == 1 and pass.bindings[0].fields.size == 1)
+  expect planned.passes.map(pass => pass.triangles) == [[0, 1, 2, 2, 1, 5], [0, 0, 0, 3, 3, 3]]
+  expect planned.passes.map(pass => pass.fetched_bytes()) == [16, 8]
 }
 
 test "a pass that has to share a buffer is told only of its own fields" {

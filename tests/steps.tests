@@ -3,7 +3,7 @@
 import random
 import vertexstreams { Limits, Mesh, Pass, default_max_steps, plan, plan_compact }
 import ./long_searches { fighter, tight_packer }
-import ./samples { device, float_triangle, reading, triangle }
+import ./samples { corner_numbers, device, float_triangle, reading, triangle }
 
 // The default steps find no layout for this, although there is one.
 fn tight_fit() -> (Mesh, List<Pass>, Limits) {
@@ -58,6 +58,17 @@ test "nine attributes and six passes get what the whole default for each search 
 
 test "a fighter with no morph targets is searched in full within the ration" {
   planned = fighter(morph_count: 0, tight_packer).plan_compact()
+  expect planned.total_traffic == 768 and planned.size == 168 and planned.is_complete
+}
+
+test "attributes that no pass reads don't shrink the ration" {
+  set_time_limit(120s)
+  var case = fighter(morph_count: 0, tight_packer)
+  for index in 0..1000 {
+    case.mesh.attributes.push(corner_numbers("unread{index}", 4, 4))
+  }
+
+  planned = case.plan_compact()
   expect planned.total_traffic == 768 and planned.size == 168 and planned.is_complete
 }
 
