@@ -4,7 +4,7 @@ import ./layout { rounded }
 import ./proofs/sums
 import ./proofs/totals
 import ./puzzle { Cost, Puzzle, homeless, uses_buffers }
-import ./rivals { Rival, are_ruled_out }
+import ./proofs/rivals { Rival, are_ruled_out }
 
 part proofs/draft
 

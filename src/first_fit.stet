@@ -9,7 +9,7 @@ import ./layout { rounded }
 import ./proofs/sums
 import ./proofs/totals
 import ./puzzle { Puzzle, home_of, homeless, uses_buffers }
-import ./rivals { Rival }
+import ./proofs/rivals { Rival }
 
 part proofs/first_fit
 

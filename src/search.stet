@@ -14,7 +14,7 @@ import ./proofs/sums
 import ./proofs/symmetry { is_below_moves, is_floor, is_move }
 import ./proofs/totals
 import ./puzzle { Cost, Puzzle, home_of, homeless, uses_buffers }
-import ./rivals { Rival, are_ruled_out, is_as_good, is_in_order }
+import ./proofs/rivals { Rival, are_ruled_out, is_as_good, is_in_order }
 
 part proofs/floors
 part proofs/search

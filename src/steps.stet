@@ -4,7 +4,7 @@ import ./first_fit
 import ./groups
 import ./problem { Problem }
 import ./puzzle { Puzzle }
-import ./rivals { Rival }
+import ./proofs/rivals { Rival }
 import ./search { Division }
 
 pub const default_limit = 10_000_000

@@ -1,7 +1,7 @@
 // Why the search can skip layouts that only swap equal items, or number their buffers differently.
 
 import ../puzzle { Cost, Puzzle, home_of, homeless, uses_buffers }
-import ../rivals { Rival, are_ruled_out, is_in_order }
+import ./rivals { Rival, are_ruled_out, is_in_order }
 import ./sums { swapped }
 import ./totals
 

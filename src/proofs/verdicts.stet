@@ -7,7 +7,7 @@ import ../inputs { Attribute, Limits, Mesh, Pass }
 import ../layout
 import ../outputs { Plan }
 import ../puzzle { Puzzle, home_of, homeless }
-import ../rivals { Rival }
+import ./rivals { Rival }
 import ./sums
 
 // Whether the puzzle has an item for each attribute, and a weight for each pass.

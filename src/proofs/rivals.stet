@@ -1,9 +1,9 @@
 // The layouts that the search's answer is compared with. Only proofs use these.
 
-import ./layout { rounded }
-import ./proofs/sums
-import ./proofs/totals
-import ./puzzle { Cost, Puzzle, home_of, homeless }
+import ../layout { rounded }
+import ./sums
+import ./totals
+import ../puzzle { Cost, Puzzle, home_of, homeless }
 
 // A buffer for each item, and a stride for each buffer.
 pub spec data Rival { homes: List<Int>, strides: List<Int> }
@@ -81,11 +81,6 @@ pub spec fn are_ruled_out(homes: [Int], record: Cost?, puzzle: Puzzle) -> Bool {
 pub spec fn is_as_good(record: Cost?, other: Cost?) -> Bool {
   worse = other else return true
   record is some(cost) and cost <= worse
-}
-
-pub proof fn better_record_rules_out(homes: [Int], record: Cost?, other: Cost?, puzzle: Puzzle) {
-  require are_ruled_out(homes, other, puzzle), is_as_good(record, other)
-  claim are_ruled_out(homes, record, puzzle)
 }
 
 pub proof fn buffer_only_grows(rival: Rival, puzzle: Puzzle, homes: [Int], buffer: Int) {
