@@ -32,8 +32,7 @@ pub fn outline_of(
   limits: Limits,
   puzzle: ProofOnly<Puzzle>,
 ) -> Outline {
-  proved require mesh.is_well_formed() and limits.is_well_formed() and reads.size == passes.size
-  proved require every at, pass in passes { inputs.lists_reads(reads[at], pass, mesh.attributes) }
+  proved require inputs.are_checked(mesh, passes, reads, limits)
   proved require is_puzzle_for(puzzle, mesh, passes, limits)
     and groups.keep_to_limits(division.groups, puzzle)
   claim result.serves(reads, mesh, limits)
@@ -80,9 +79,7 @@ pub fn build_plan(
   limits: ProofOnly<Limits>,
   take merged: Merged,
 ) -> Plan fails Problem {
-  proved require mesh.is_well_formed() and limits.is_well_formed()
-  proved require reads.size == passes.size and merged.stands_for(mesh, reads)
-  proved require every at, pass in passes { inputs.lists_reads(reads[at], pass, mesh.attributes) }
+  proved require inputs.are_checked(mesh, passes, reads, limits) and merged.stands_for(mesh, reads)
   proved require outline.serves(reads, mesh, limits)
   claim if succeeds { follows(result, outline, old merged) }
   claim succeeds or (fails :too_many_bytes and mesh.vertex_count > 1 << 31)

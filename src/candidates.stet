@@ -21,11 +21,7 @@ pub data Request {
 }
 
 pub spec fn Request.is_valid(self) -> Bool {
-  @mesh.is_well_formed()
-    and @limits.is_well_formed()
-    and @line_size.is_power_of_two()
-    and @reads.size == @passes.size
-    and every at, pass in @passes { inputs.lists_reads(@reads[at], pass, @mesh.attributes) }
+  inputs.are_checked(@mesh, @passes, @reads, @limits) and @line_size.is_power_of_two()
 }
 
 // Whether the members are passes, and the classes are ready to merge for them.

@@ -73,16 +73,37 @@ pub spec fn are_valid(mesh: Mesh, passes: [Pass], limits: Limits) -> Bool {
     }
 }
 
+// What other modules may assume of input that has passed `check`, which gave these `reads`.
+pub spec fn are_checked(mesh: Mesh, passes: [Pass], reads: [List<Size>], limits: Limits) -> Bool {
+  mesh.is_well_formed() and limits.is_well_formed() and are_reads_of(reads, passes, mesh.attributes)
+}
+
+// Whether `reads` lists what each of the passes reads.
+pub spec fn are_reads_of(reads: [List<Size>], passes: [Pass], attributes: [Attribute]) -> Bool {
+  reads.size == passes.size
+    and every at, pass in passes { lists_reads(reads[at], pass, attributes) }
+}
+
+// Whether these are the indexes of just the attributes that a pass reads.
+pub spec fn lists_reads(indexes: [Size], pass: Pass, attributes: [Attribute]) -> Bool {
+  name_attributes(indexes, attributes)
+    and every index, each in attributes { indexes.has(index) == pass.reads.has(each.name) }
+}
+
+pub spec fn name_attributes(indexes: [Size], attributes: [Attribute]) -> Bool {
+  every index in indexes { index < attributes.size }
+}
+
+pub spec fn all_name_attributes(lists: [List<Size>], attributes: [Attribute]) -> Bool {
+  every indexes in lists { name_attributes(indexes, attributes) }
+}
+
 // Checks all of the input, and returns the indexes of the attributes that each pass reads.
 pub fn check(mesh: Mesh, passes: [Pass], limits: Limits) -> List<List<Size>> fails Problem {
   claim succeeds == are_valid(mesh, passes, limits)
   claim not (fails :no_layout_fits or fails :too_many_bytes or fails :out_of_steps(_))
   claim not (fails :no_layout_found or fails :over_budget(_))
-  claim if succeeds {
-    result.size == passes.size
-      and every at, pass in passes { lists_reads(result[at], pass, mesh.attributes) }
-  }
-
+  claim if succeeds { are_checked(mesh, passes, result, limits) }
   claim never panics
   claim terminates
 
@@ -146,10 +167,4 @@ fn resolve_reads(pass: Pass, attributes: [Attribute]) -> List<Size> fails Proble
   }
 
   reads
-}
-
-// Whether these are the indexes of just the attributes that a pass reads.
-pub spec fn lists_reads(indexes: [Size], pass: Pass, attributes: [Attribute]) -> Bool {
-  (every index in indexes { index < attributes.size })
-    and every index, each in attributes { indexes.has(index) == pass.reads.has(each.name) }
 }

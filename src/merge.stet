@@ -21,10 +21,7 @@ const max_mean_probes = 64
 // Returns each vertex's leader, for each set of attribute indexes.
 pub fn leaders_for_each(mesh: Mesh, sets: [List<Size>]) -> List<List<u32>> {
   proved require mesh.is_well_formed()
-  proved require every set in sets {
-    every index in set { index < mesh.attributes.size }
-  }
-
+  proved require inputs.all_name_attributes(sets, mesh.attributes)
   claim result.size == sets.size
   claim every at, set in sets { are_leaders(result[at], mesh, set) }
   claim never panics
@@ -55,11 +52,14 @@ pub spec fn are_leaders(leaders: [u32], mesh: Mesh, set: [Size]) -> Bool {
 
 // Whether every vertex has a leader, with the same value as its own for each attribute in the set.
 pub spec fn match_their_leaders(leaders: [u32], mesh: Mesh, set: [Size]) -> Bool {
-  leaders.size == mesh.vertex_count and lead_their_classes(leaders) and every index in set {
-    index < mesh.attributes.size and every vertex, leader in leaders {
-      value(mesh.attributes[index], leader) == value(mesh.attributes[index], vertex)
+  leaders.size == mesh.vertex_count
+    and lead_their_classes(leaders)
+    and inputs.name_attributes(set, mesh.attributes)
+    and every index in set {
+      every vertex, leader in leaders {
+        value(mesh.attributes[index], leader) == value(mesh.attributes[index], vertex)
+      }
     }
-  }
 }
 
 // Whether each leader is the first vertex of its own class.
@@ -90,7 +90,7 @@ pub spec fn value(attribute: Attribute, vertex: Int) -> [u8] {
 // Turns the leaders for one set of attributes into those for a larger set.
 fn refine(take leaders: List<u32>, mesh: Mesh, from: [Size], to: [Size]) -> List<u32> {
   proved require mesh.is_well_formed()
-  proved require every index in to { index < mesh.attributes.size }
+  proved require inputs.name_attributes(to, mesh.attributes)
   proved require are_leaders(leaders, mesh, from) and every index in from { to.has(index) }
   claim are_leaders(result, mesh, to)
   claim never panics

@@ -24,10 +24,7 @@ pub data Merged {
 // Merges the vertices that no pass can tell apart, and then for each pass those that it can't.
 pub fn merge_vertices(mesh: Mesh, reads: [List<Size>]) -> Merged {
   proved require mesh.is_well_formed()
-  proved require every set in reads {
-    every index in set { index < mesh.attributes.size }
-  }
-
+  proved require inputs.all_name_attributes(reads, mesh.attributes)
   claim result.stands_for(mesh, reads)
   claim never panics
   claim terminates
@@ -49,7 +46,7 @@ pub spec fn Classes.can_merge(self, mesh: Mesh, reads: [List<Size>]) -> Bool {
 pub fn Classes.new(mesh: Mesh, lists_of_reads: [List<List<Size>>]) -> Classes {
   proved require mesh.is_well_formed()
   proved require every reads in lists_of_reads {
-    every set in reads { are_attributes(set, mesh) }
+    inputs.all_name_attributes(reads, mesh.attributes)
   }
 
   claim every reads in lists_of_reads { result.can_merge(mesh, reads) }
@@ -62,7 +59,7 @@ pub fn Classes.new(mesh: Mesh, lists_of_reads: [List<List<Size>>]) -> Classes {
       wanted.has(union(each)) and every set in each { wanted.has(set) }
     }
 
-    invariant every set in wanted { are_attributes(set, mesh) }
+    invariant every set in wanted { inputs.name_attributes(set, mesh.attributes) }
 
     wanted.extend(reads)
     wanted.add(union(reads))
@@ -79,10 +76,6 @@ pub fn Classes.new(mesh: Mesh, lists_of_reads: [List<List<Size>>]) -> Classes {
   }
 
   Classes { leaders }
-}
-
-pub spec fn are_attributes(set: [Size], mesh: Mesh) -> Bool {
-  every index in set { index < mesh.attributes.size }
 }
 
 pub fn Classes.merge(self, mesh: Mesh, reads: [List<Size>]) -> Merged {

@@ -33,7 +33,7 @@ spec fn is_only_at(pass: Int, set: Int, index: Int, sets: [List<Size>]) -> Bool 
 pub fn are_complete(passes: [Pass]) -> Bool { passes.size <= free_count + 1 }
 
 pub fn all(passes: [Pass], reads: [List<Size>], attributes: [Attribute]) -> List<Partition> {
-  proved require are_reads(reads, passes, attributes)
+  proved require reads.size == passes.size and inputs.all_name_attributes(reads, attributes)
   claim every partition in result { divide(partition.sets, passes.size) }
   claim never panics
   claim terminates
@@ -45,17 +45,11 @@ pub fn all(passes: [Pass], reads: [List<Size>], attributes: [Attribute]) -> List
   })
 }
 
-spec fn are_reads(reads: [List<Size>], passes: [Pass], attributes: [Attribute]) -> Bool {
-  reads.size == passes.size and every set in reads {
-    every index in set { index < attributes.size }
-  }
-}
-
 // A unit's passes always share a set. Units are numbered in the order of their first pass.
 data Units { of_passes: List<Size>, count: Size }
 
 fn units_of(passes: [Pass], reads: [List<Size>], attributes: [Attribute]) -> Units {
-  proved require are_reads(reads, passes, attributes)
+  proved require reads.size == passes.size and inputs.all_name_attributes(reads, attributes)
   claim result.of_passes.size == passes.size
     and every unit in result.of_passes { unit < result.count }
   claim never panics
@@ -85,7 +79,7 @@ data Group { reads: List<Size>, draws: i128, size: i128 }
 
 // Returns the groups with the most draws first. No two tie, so the passes' order has no say.
 fn ranked_groups(passes: [Pass], reads: [List<Size>], attributes: [Attribute]) -> List<Group> {
-  proved require are_reads(reads, passes, attributes)
+  proved require reads.size == passes.size and inputs.all_name_attributes(reads, attributes)
   claim never panics
   claim terminates
 

@@ -16,9 +16,7 @@ pub fn puzzle_for(
   limits: Limits,
   merged: Merged,
 ) -> Puzzle? {
-  proved require mesh.is_well_formed() and limits.is_well_formed()
-  proved require reads.size == passes.size and merged.stands_for(mesh, reads)
-  proved require every at, pass in passes { inputs.lists_reads(reads[at], pass, mesh.attributes) }
+  proved require inputs.are_checked(mesh, passes, reads, limits) and merged.stands_for(mesh, reads)
   claim result is not none or refusals.is_huge(mesh, passes, limits)
   claim if result is some(puzzle) {
     verdicts.is_puzzle_for(puzzle, mesh, passes, limits) and every at, list in merged.lists {

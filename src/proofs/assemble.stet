@@ -146,7 +146,7 @@ proof fn bindings_lead_to_originals(
   mesh: Mesh,
 ) {
   require mesh.is_well_formed()
-  require every index in reads { index < mesh.attributes.size }
+  require inputs.name_attributes(reads, mesh.attributes)
   require every buffer in buffers { is_packed(buffer, sources, mesh) }
   require have_layouts(buffers, layouts)
   require every binding in planned.bindings { describes(binding, reads, layouts) }
@@ -172,8 +172,7 @@ proof fn merges_just_equals(
 }
 
 proof fn sources_look_different(sources: [u32], passes: [Pass], reads: [List<Size>], mesh: Mesh) {
-  require mesh.is_well_formed(), reads.size == passes.size
-  require every at, pass in passes { inputs.lists_reads(reads[at], pass, mesh.attributes) }
+  require mesh.is_well_formed(), inputs.are_reads_of(reads, passes, mesh.attributes)
   require every source in sources { source < mesh.vertex_count }
   require numbering.are_told_apart(sources, mesh, reads)
   claim rules.has_no_repeats(sources, mesh, passes)
