@@ -84,6 +84,8 @@ pub fn build_plan(
   claim if succeeds { follows(result, outline, old merged) }
   claim succeeds or (fails :too_many_bytes and mesh.vertex_count > 1 << 31)
   claim if outline.can_count(old merged.sources.size) { succeeds }
+
+  // `max_buffers` is left to the caller, since this plan may be one of several sets that share it.
   claim if succeeds {
     rules.fits_device(result, mesh, Limits { ..limits, max_buffers: none })
   }

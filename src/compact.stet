@@ -162,7 +162,8 @@ fn build_set(candidate: Candidate, classes: Classes, request: Request) -> PassSe
   PassSet { members: candidate.members, buffers, passes, sources }
 }
 
-// Whether a set keeps the rules, and costs what its candidate said that it would.
+// Whether a set keeps the rules, and costs what its candidate said that it would. This leaves out
+// `max_buffers`, which limits all the sets together, and which `Proposal.fits` covers.
 spec fn is_built_from(set: PassSet, candidate: Candidate, request: Request) -> Bool {
   set.members == candidate.members
     and compact_rules.is_plan_of_its_members(set, request.mesh, request.passes)

@@ -34,6 +34,7 @@ pub spec fn as_plan(set: PassSet) -> Plan {
   Plan { buffers: set.buffers, passes: set.passes, sources: set.sources, is_optimal: false }
 }
 
+// `max_buffers` limits all the sets together, and each set keeps the other limits by itself.
 pub spec fn fits_device(plan: CompactPlan, mesh: Mesh, limits: Limits) -> Bool {
   (if limits.max_buffers is some(most) { plan.sets.sum(set => set.buffers.size) <= most })
     and every set in plan.sets {

@@ -148,7 +148,7 @@ pub inline fn Draft.price(self, member: Size, index: Size) -> Price? {
     invariant bindings == totals.unbound_count(@puzzle, @homes, index, item.readers[..at])
     invariant every done in 0..at { can_bind(@puzzle, @homes, index, item.readers[done]) }
 
-    // This keeps a caller's search short.
+    // This step saves the prover time when a program that uses the package is released.
     proof totals.one_more_reader(@puzzle, @homes, index, item.readers, at)
     if buffer.reads[pass] > 0 { continue }
     if @bindings[pass] >= @puzzle.limits.max_bindings { return none }
@@ -259,7 +259,7 @@ pub fn Draft.undo(edit self) {
     invariant buffer.size == @puzzle.size(before, index)
       and buffer.alignment == @puzzle.alignment(before, index)
 
-    // This keeps a caller's search short.
+    // This step saves the prover time when a program that uses the package is released.
     proof totals.one_more_reader(@puzzle, before, index, item.readers, at)
     @unplaced[pass] += item.footprint.size
     buffer.reads[pass] -= 1

@@ -68,6 +68,7 @@ pub fn Puzzle.new(items: [Item], weights: [u64], limits: Limits) -> Puzzle? {
     total_weight = try total_weight.checked_add(try Int.of(weight))
   }
 
+  // No cost is more than this product, so if it fits, the search needn't check its arithmetic.
   _ = try widest.checked_mul(max(total_weight, weights.size))
   Puzzle { items, weights: weights.map(weight => Int(weight)), limits }
 }

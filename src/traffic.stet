@@ -77,7 +77,8 @@ pub fn of_draw(
       each => compact_rules.touched_lines(triangles, each.stride, stored_count, line_size)
     )
 
-    _ = try stored_count.checked_mul(binding.stride)
+    // `touched_lines` works with offsets into the buffer, so an Int has to hold the buffer's size.
+    if stored_count.checked_mul(binding.stride) is none { return none }
     lines = try lines.checked_add(
       touched_lines(runs, binding.stride, line_size, triangles, proof_only(stored_count))
     )

@@ -126,7 +126,7 @@ pub proof fn fetches_the_least(rival: Rival, puzzle: Puzzle, homes: [Int], pass:
   }
 
   prove puzzle.fetched(homes, pass) <= rival.fetched(puzzle, pass) by {
-    // This keeps a caller's search short.
+    // This step saves the prover time when a program that uses the package is released.
     sum_le(
       range_list(0, homes.size),
       buffer => if puzzle.binds(homes, buffer, pass) { puzzle.stride(homes, buffer) } else { 0 },
@@ -138,7 +138,7 @@ pub proof fn fetches_the_least(rival: Rival, puzzle: Puzzle, homes: [Int], pass:
   totals.needed_by_item(puzzle, homes, pass)
   totals.needed_by_item(puzzle, rival.homes, pass)
   prove puzzle.unplaced(rival.homes, pass) == 0 by {
-    // This keeps a caller's search short.
+    // This step saves the prover time when a program that uses the package is released.
     unfold puzzle.unplaced(rival.homes, pass)
   }
 

@@ -212,7 +212,8 @@ pub proof fn buffer_holds_item(puzzle: Puzzle, homes: [Int], member: Int) {
 
   home = homes[member]
 
-  // The item is one term of the size. Without these steps, the search fails in a caller's release.
+  // The item is one term of the size. Without these steps, the prover gives up when a program that
+  // uses the package is released.
   unfold puzzle.size(homes, home)
   sums.term_is_within_sum(puzzle.items.size, member, each => if home_of(homes, each) == home {
     puzzle.size_of(each)
@@ -413,7 +414,7 @@ pub proof fn fetches_fit(puzzle: Puzzle, homes: [Int], pass: Int) {
   all = range_list(0, homes.size)
   needed = puzzle.unplaced(homes, pass) + puzzle.bound_size(homes, pass)
   prove 0 <= needed <= puzzle.total_size() by {
-    // These keep a caller's search short.
+    // These steps save the prover time when a program that uses the package is released.
     sum_le(all, _ => 0, member => needed_size(puzzle, homes, pass, member))
     sum_le(
       all,
@@ -452,7 +453,7 @@ pub proof fn fetches_fit(puzzle: Puzzle, homes: [Int], pass: Int) {
   // A pass fetches no more than every buffer's room.
   prove puzzle.fetched(homes, pass) <= all.sum(buffer => room(puzzle, homes, buffer))
   prove puzzle.fetched(homes, pass) <= puzzle.widest() by {
-    // This keeps a caller's search short.
+    // This step saves the prover time when a program that uses the package is released.
     sum_le(
       all,
       member => if home_of(homes, member) == homeless { 0 } else { puzzle.room_of(member) },
