@@ -21,7 +21,7 @@
 - A mesh is refused with `:too_many_bytes` if an Int couldn't count the bytes in one of its buffers, or the bytes or bindings of the worst layout.
 
 ## Other rules of `plan_compact`
-- A group's size, which breaks ties, counts each attribute that it reads once, without padding.
+- A family's size, which breaks ties, counts each attribute that it reads once, without padding.
 - A set doesn't have `is_optimal`, since it may have been planned with fewer buffers than the device allows.
 - The mesh, the passes and the limits are checked before the line size. A negative budget isn't malformed, but every result is over it.
 - It fails with `:too_many_bytes`, whatever the budget, if `plan` would for some set, or if an Int couldn't count the size or traffic of some set or result that it compares, even one that wouldn't have been chosen.

@@ -103,7 +103,7 @@ To draw, upload every set's `buffers` and each pass's `index_buffer()`. A pass's
 - **A draw's traffic** is the line size times the different lines that it touches. Every buffer starts on a new line. In each buffer that it binds, a draw touches every line that overlaps the stride of a vertex that it uses. The total weighs each pass by its `draws`.
 - **The choice** is the lowest total traffic among the results that are within the budget, and whose sets together keep to `max_buffers`. Ties go to the smaller size, then fewer sets, then fewer buffers. The same input always gives the same result.
 - **With up to six passes,** every division is considered. `is_complete` is true if there are at most six passes and no search ran out of steps.
-- **With more,** those that read the same attributes move together, as a group with the sum of their `draws`. With up to six groups, every division of them is considered. Otherwise the five with the most draws move freely, and the others stay together. A tie goes to the group whose attributes' sizes add up to less, and then to the one that reads the first attribute, in the mesh's order, that only one of them reads. So the order of your passes doesn't decide which may have a set of their own.
+- **With more,** those that read the same attributes move together, as a family with the sum of their `draws`. With up to six families, every division of them is considered. Otherwise the five with the most draws move freely, and the others stay together. A tie goes to the family whose attributes' sizes add up to less, and then to the one that reads the first attribute, in the mesh's order, that only one of them reads. So the order of your passes doesn't decide which may have a set of their own.
 - **If nothing fits the device,** it fails with `:no_layout_fits` if the search was complete, and otherwise with `:no_layout_found`. It also refuses malformed input, a line size that isn't a power of two, and numbers too large to count. No buffer is filled until a result has been chosen.
 
 ### Its steps and its time

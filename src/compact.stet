@@ -10,6 +10,7 @@ import ./partitions
 import ./problem { Problem }
 import ./proposals { Proposal }
 import ./rules
+import ./units
 
 pub data Survey {
   proposals: List<Proposal>,  // Those that fit the device.
@@ -38,13 +39,14 @@ pub fn survey(request: Request) -> Survey fails Problem {
   claim never panics
   claim terminates
 
-  all = partitions.all(request.passes, request.reads, request.mesh.attributes)
+  pass_units = units.of(request.passes, request.reads, request.mesh.attributes)
+  all = partitions.all(pass_units)
 
   // Most sets are in several partitions, and each is only searched once.
   sets = Set.of(all.flat_map(partition => partition.sets)).keys()
   classes = Classes.new(request.mesh, sets.map(members => request.reads_of(members)))
   var layouts = Map<List<Size>, List<Frozen<Candidate>>>()
-  var is_complete = partitions.are_complete(request.passes)
+  var is_complete = pass_units.are_single_passes
   for done, members in sets {
     invariant every each in sets[..done] { layouts.has(each) }
     invariant every each, list in layouts { are_for(list, each, request, classes) }

@@ -1,10 +1,6 @@
-// Lists the ways to divide the passes into sets.
+// Lists the partitions of the passes into sets, keeping each unit's passes together.
 
-import ./inputs { Attribute, Pass }
-
-// This many groups of passes move freely, and the others stay together. Six things can be divided
-// in 203 ways, which use 63 different sets.
-const free_count = 5
+import ./units { Units }
 
 // The indexes of each set's passes, in ascending order. Sets are in the order of their first pass.
 pub data Partition { sets: List<List<Size>> }
@@ -29,70 +25,16 @@ spec fn is_only_at(pass: Int, set: Int, index: Int, sets: [List<Size>]) -> Bool 
   }
 }
 
-// Whether `all` is sure to leave out no way to divide the passes.
-pub fn are_complete(passes: [Pass]) -> Bool { passes.size <= free_count + 1 }
-
-pub fn all(passes: [Pass], reads: [List<Size>], attributes: [Attribute]) -> List<Partition> {
-  proved require reads.size == passes.size and inputs.all_name_attributes(reads, attributes)
-  claim every partition in result { divide(partition.sets, passes.size) }
+pub fn all(units: Units) -> List<Partition> {
+  proved require units.is_well_formed()
+  claim every partition in result { divide(partition.sets, units.of_passes.size) }
   claim never panics
   claim terminates
 
-  Units { of_passes, count } = units_of(passes, reads, attributes)
-  assignments(count).map(assignment => {
-    homes = of_passes.map(unit => assignment.homes[unit])
+  assignments(units.count).map(assignment => {
+    homes = units.of_passes.map(unit => assignment.homes[unit])
     Partition { sets: sets_of(homes, assignment.set_count) }
   })
-}
-
-// A unit's passes always share a set. Units are numbered in the order of their first pass.
-data Units { of_passes: List<Size>, count: Size }
-
-fn units_of(passes: [Pass], reads: [List<Size>], attributes: [Attribute]) -> Units {
-  proved require reads.size == passes.size and inputs.all_name_attributes(reads, attributes)
-  claim result.of_passes.size == passes.size
-    and every unit in result.of_passes { unit < result.count }
-  claim never panics
-  claim terminates
-
-  if are_complete(passes) {
-    return Units { of_passes: List.filled_by(passes.size, pass => pass), count: passes.size }
-  }
-
-  ranked = ranked_groups(passes, reads, attributes)
-  free = ranked.first_items(free_count)
-
-  // Each free group is a unit, and the others are one more.
-  var of_passes = List<Size>(), ranks = List<Int>()
-  for set in reads {
-    rank = free.find_where(group => group.reads == set) else free_count
-    unit = ranks.find(rank) else ranks.size
-    if unit == ranks.size { ranks.push(rank) }
-    of_passes.push(unit)
-  }
-
-  Units { of_passes, count: ranks.size }
-}
-
-// All the passes that read just these attributes.
-data Group { reads: List<Size>, draws: i128, size: i128 }
-
-// Returns the groups with the most draws first. No two tie, so the passes' order has no say.
-fn ranked_groups(passes: [Pass], reads: [List<Size>], attributes: [Attribute]) -> List<Group> {
-  proved require reads.size == passes.size and inputs.all_name_attributes(reads, attributes)
-  claim never panics
-  claim terminates
-
-  var groups = Map<List<Size>, Group>()
-  for at, set in reads {
-    invariant every _, group in groups { 0 <= group.draws <= at * u32.max_value() }
-
-    size = set.sum(index => i128(attributes[index].size))
-    groups.get_or_insert(set, Group { reads: set, draws: 0, size }).draws += passes[at].draws
-  }
-
-  // Reads are in ascending order, so the lesser list has the first attribute that only one has.
-  groups.values().sorted_by(group => (-group.draws, group.size, group.reads[..]))
 }
 
 // Each unit's set.

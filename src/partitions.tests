@@ -1,11 +1,19 @@
+// Tests the partitions together with the units that they're made from.
+
+import ./inputs { Attribute, Pass }
+
 const attributes: List<Attribute> = [4, 4, 4, 4, 4, 4, 8, 4, 4].map(size => {
   Attribute { name: "a", size: u32(size), alignment: 4, bytes: [] }
 })
 
 // Each pass is given as its draws and the attributes that it reads.
-fn divided(passes: [(u32, List<Size>)]) -> List<List<List<Size>>> {
+fn units_of(passes: [(u32, List<Size>)]) -> Units {
   drawn = passes.map(((draws, _)) => Pass { name: "p", reads: [], draws })
-  all(drawn, passes.map(pass => pass.1), attributes).map(partition => partition.sets)
+  units.of(drawn, passes.map(pass => pass.1), attributes)
+}
+
+fn divided(passes: [(u32, List<Size>)]) -> List<List<List<Size>>> {
+  all(units_of(passes)).map(partition => partition.sets)
 }
 
 // Returns the division with the most sets.
@@ -20,10 +28,11 @@ test "three passes can be divided in five ways, even if they read the same" {
 
 test "up to six passes are divided in every way, and more in as many ways as six" {
   count = each(0..9)
-  found = divided(List.filled_by(count, pass => (u32(1), List.filled(1, pass))))
+  passes: List<(u32, List<Size>)> = List.filled_by(count, pass => (u32(1), List.filled(1, pass)))
+  found = divided(passes)
   expect found.size == [1, 1, 2, 5, 15, 52, 203, 203, 203][count]
   expect Set.of(found).size == found.size
-  expect are_complete(List.filled(count, Pass { name: "p", reads: [] })) == (count <= 6)
+  expect units_of(passes).are_single_passes == (count <= 6)
 }
 
 test "of more than six passes, those that read the same move together" {
@@ -31,7 +40,7 @@ test "of more than six passes, those that read the same move together" {
     == [[[0, 1, 2, 3, 4, 5, 6]], [[0, 2, 3, 5, 6], [1, 4]]]
 }
 
-test "the five groups with the most draws in all move freely" {
+test "the five families with the most draws in all move freely" {
   passes: List<(u32, List<Size>)> = [
     (3, [0]),
     (2, [1]),
@@ -46,7 +55,7 @@ test "the five groups with the most draws in all move freely" {
   expect divided(passes).all(sets => sets[0].has(4))
 }
 
-test "a tie goes to fewer bytes, and then to the first attribute that only one group reads" {
+test "a tie goes to fewer bytes, and then to the first attribute that only one family reads" {
   (loser, winner): (List<Size>, List<Size>) =
     each(([6], [7]), ([0, 1], [8]), ([6], [5, 8]), ([7, 8], [6]), ([0, 2, 3], [0, 1, 8]))
   most = u32.max_value()

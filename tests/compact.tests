@@ -133,7 +133,7 @@ test "a shadow pass gets its own set wherever it's listed among six color passes
   expect planned.size == 64 and planned.total_traffic == 304
 }
 
-test "of seven groups with equal draws, the one that reads the fewest bytes may have its own set" {
+test "of seven families with equal draws, the one that reads the fewest bytes may have its own set" {
   var mesh = square(), others = List<Pass>()
   for index in 0..6 {
     mesh.attributes.push(attribute("a{index}", [1, 2, 3, 4, 5, 6]))
@@ -147,7 +147,7 @@ test "of seven groups with equal draws, the one that reads the fewest bytes may 
   expect planned.size == 184 and planned.total_traffic == 304
 }
 
-test "in a tie between groups, each attribute counts once and without padding" {
+test "in a tie between families, each attribute counts once and without padding" {
   wide = ["a", "b", "c", "d", "e", "z"].map(name => corner_numbers(name, 4, 4))
   narrow = ["x", "y"].map(name => Attribute { name, size: 1, alignment: 1, bytes: [0, 0, 0] })
   var passes = ["a", "b", "c", "d"].map(name => Pass { name, reads: [name], draws: 2 }) + [

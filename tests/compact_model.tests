@@ -84,15 +84,15 @@ fn Case.plans_for(self, members: [Size]) -> (List<Plan>, Bool) {
   (plans, is_complete)
 }
 
-// What a group's passes read, as a flag for each of the mesh's attributes.
-type Group = List<Bool>
+// What a family's passes read, as a flag for each of the mesh's attributes.
+type Family = List<Bool>
 
-fn Case.group_of(self, pass: Pass) -> Group {
+fn Case.family_of(self, pass: Pass) -> Family {
   @mesh.attributes.map(attribute => pass.reads.has(attribute.name))
 }
 
-fn Case.outranks(self, a: Group, b: Group) -> Bool {
-  draws = [a, b].map(group => @passes.filter(pass => @group_of(pass) == group).sum(p => p.draws))
+fn Case.outranks(self, a: Family, b: Family) -> Bool {
+  draws = [a, b].map(family => @passes.filter(pass => @family_of(pass) == family).sum(p => p.draws))
   if draws[0] != draws[1] { return draws[0] > draws[1] }
 
   var extra_bytes = 0
@@ -112,12 +112,13 @@ fn Case.outranks(self, a: Group, b: Group) -> Bool {
 // Returns the first of the passes that have to share this one's set.
 fn Case.leader_of(self, pass: Size) -> Size {
   if @passes.size <= 6 { return pass }
-  groups = @passes.map(each => @group_of(each))
-  distinct = Set.of(groups)
-  left_over = distinct.keys().filter(group => distinct.count(other => @outranks(other, group)) >= 5)
-  groups.find_where(
-    group => group == groups[pass] or (left_over.has(group) and left_over.has(groups[pass]))
-  ) else panic("a pass is in its own group")
+  families = @passes.map(each => @family_of(each))
+  distinct = Set.of(families)
+  left_over =
+    distinct.keys().filter(family => distinct.count(other => @outranks(other, family)) >= 5)
+  families.find_where(
+    family => family == families[pass] or (left_over.has(family) and left_over.has(families[pass]))
+  ) else panic("a pass is in its own family")
 }
 
 fn Case.divisions(self) -> List<List<List<Size>>> {
