@@ -56,15 +56,15 @@ pub fn outline_of(
   }
 
   var bindings = List<List<Binding>>()
-  for at, set in reads {
+  for at, pass_reads in reads {
     invariant bindings.size == at and every done, each in bindings {
       each.size == groups.bindings(division.groups, puzzle, done)
         and each.sum(binding => binding.stride) <= groups.fetched(division.groups, puzzle, done)
         and bind_all(each, reads[done], layouts)
     }
 
-    proof buffers_match_groups(layouts, division.groups, set, puzzle, at)
-    bindings.push(bind(set, layouts))
+    proof buffers_match_groups(layouts, division.groups, pass_reads, puzzle, at)
+    bindings.push(bind(pass_reads, layouts))
   }
 
   Outline { layouts, bindings, is_optimal: division.is_optimal }

@@ -154,8 +154,8 @@ fn buffer_limits(reads: [List<Size>], limits: Limits) -> List<u32?> {
   // Every buffer holds an attribute that's read, and is bound by some pass.
   read_count = numbering.union(reads).size
   var most = 0
-  for set in reads {
-    most = min(read_count, most + min(set.size, Int(limits.max_bindings)))
+  for pass_reads in reads {
+    most = min(read_count, most + min(pass_reads.size, Int(limits.max_bindings)))
   }
 
   var found: List<u32?> = [limits.max_buffers]

@@ -18,10 +18,10 @@ pub data Survey {
   classes: Classes,
 }
 
-// Whether a proposal has a sound layout for each pass, and fits the device.
+// Whether a proposal has a sound candidate for each pass, and fits the device.
 pub spec fn is_sound(proposal: Proposal, request: Request, classes: Classes) -> Bool {
   proposal.fits(request.limits)
-    and partitions.divide(members_of(proposal.sets), request.passes.size)
+    and partitions.is_partition(members_of(proposal.sets), request.passes.size)
     and every candidate in proposal.sets { candidate.is_sound(request, classes) }
 }
 
@@ -45,15 +45,15 @@ pub fn survey(request: Request) -> Survey fails Problem {
   // Most sets are in several partitions, and each is only searched once.
   sets = Set.of(all.flat_map(partition => partition.sets)).keys()
   classes = Classes.new(request.mesh, sets.map(members => request.reads_of(members)))
-  var layouts = Map<List<Size>, List<Frozen<Candidate>>>()
+  var candidates_by_set = Map<List<Size>, List<Frozen<Candidate>>>()
   var is_complete = pass_units.are_single_passes
   for done, members in sets {
-    invariant every each in sets[..done] { layouts.has(each) }
-    invariant every each, list in layouts { are_for(list, each, request, classes) }
+    invariant every each in sets[..done] { candidates_by_set.has(each) }
+    invariant every each, list in candidates_by_set { are_for(list, each, request, classes) }
 
     found = candidates.for_set(members, request, classes)
     if not found.is_complete { is_complete = false }
-    layouts[members] = found.list
+    candidates_by_set[members] = found.list
   }
 
   var fitting = List<Proposal>()
@@ -66,7 +66,7 @@ pub fn survey(request: Request) -> Survey fails Problem {
         each.fits(request.limits) and begins(each, partition.sets, done, request, classes)
       }
 
-      partial = proposals.extend(partial, layouts[members], request.limits)
+      partial = proposals.extend(partial, candidates_by_set[members], request.limits)
     }
 
     prove every each in partial { members_of(each.sets) == partition.sets }
@@ -87,7 +87,7 @@ spec fn are_for(
   }
 }
 
-// Whether a proposal has a sound layout for just the first `count` sets.
+// Whether a proposal has a sound candidate for just the first `count` sets.
 spec fn begins(
   proposal: Proposal,
   sets: [List<Size>],
@@ -184,7 +184,7 @@ spec fn is_built_from(set: PassSet, candidate: Candidate, request: Request) -> B
 }
 
 fn places_in(sets: [Frozen<Candidate>], pass_count: Size) -> List<PassPlace> {
-  proved require partitions.divide(members_of(sets), pass_count)
+  proved require partitions.is_partition(members_of(sets), pass_count)
   proved require every candidate in sets { candidate.traffics.size == candidate.members.size }
   claim result.size == pass_count
   claim every set, candidate in sets {

@@ -1,4 +1,4 @@
-// Finds the vertices that a set of attributes can't tell apart.
+// Finds the vertices that a selection can't tell apart. A selection is a list of attribute indexes.
 //
 // Such vertices form a class, and the first of them is its leader. All vertices start in one class,
 // and each attribute in turn splits the classes further. Once the positions have done so, most
@@ -18,44 +18,46 @@ const prefetch_distance = 16
 // costs. Random values pass over less than one.
 const max_mean_probes = 64
 
-// Returns each vertex's leader, for each set of attribute indexes.
-pub fn leaders_for_each(mesh: Mesh, sets: [List<Size>]) -> List<List<u32>> {
+// Returns each vertex's leader, for each selection.
+pub fn leaders_for_each(mesh: Mesh, selections: [List<Size>]) -> List<List<u32>> {
   proved require mesh.is_well_formed()
-  proved require inputs.all_name_attributes(sets, mesh.attributes)
-  claim result.size == sets.size
-  claim every at, set in sets { are_leaders(result[at], mesh, set) }
+  proved require inputs.all_name_attributes(selections, mesh.attributes)
+  claim result.size == selections.size
+  claim every at, selection in selections { are_leaders(result[at], mesh, selection) }
   claim never panics
   claim terminates
 
-  var found = List.filled(sets.size, List<u32>())
-  smallest_first = sets.sorted_indexes((a, b) => a.size < b.size)
+  var found = List.filled(selections.size, List<u32>())
+  smallest_first = selections.sorted_indexes((a, b) => a.size < b.size)
   for done, index in smallest_first {
-    invariant every at in smallest_first[..done] { are_leaders(found[at], mesh, sets[at]) }
+    invariant every at in smallest_first[..done] { are_leaders(found[at], mesh, selections[at]) }
 
     // Passes tend to read more of the same attributes, so carry on from the largest subset so far.
-    set = sets[index]
-    subset = smallest_first[..done].last_where(other => sets[other].all(each => set.has(each)))
+    selection = selections[index]
+    subset =
+      smallest_first[..done].last_where(other => selections[other].all(each => selection.has(each)))
     found[index] = if subset is some(other) {
-      refine(found[other], mesh, from: sets[other], to: set)
+      refine(found[other], mesh, from: selections[other], to: selection)
     } else {
-      refine(List.filled(mesh.vertex_count, u32(0)), mesh, from: [], to: set)
+      refine(List.filled(mesh.vertex_count, u32(0)), mesh, from: [], to: selection)
     }
   }
 
   found
 }
 
-// Whether two vertices have the same leader just when the set can't tell them apart.
-pub spec fn are_leaders(leaders: [u32], mesh: Mesh, set: [Size]) -> Bool {
-  match_their_leaders(leaders, mesh, set) and keeps_equals_together(leaders, mesh, set)
+// Whether two vertices have the same leader just when the selection can't tell them apart.
+pub spec fn are_leaders(leaders: [u32], mesh: Mesh, selection: [Size]) -> Bool {
+  match_their_leaders(leaders, mesh, selection) and keeps_equals_together(leaders, mesh, selection)
 }
 
-// Whether every vertex has a leader, with the same value as its own for each attribute in the set.
-pub spec fn match_their_leaders(leaders: [u32], mesh: Mesh, set: [Size]) -> Bool {
+// Whether every vertex has a leader, with the same value as its own for each attribute in the
+// selection.
+pub spec fn match_their_leaders(leaders: [u32], mesh: Mesh, selection: [Size]) -> Bool {
   leaders.size == mesh.vertex_count
     and lead_their_classes(leaders)
-    and inputs.name_attributes(set, mesh.attributes)
-    and every index in set {
+    and inputs.name_attributes(selection, mesh.attributes)
+    and every index in selection {
       every vertex, leader in leaders {
         value(mesh.attributes[index], leader) == value(mesh.attributes[index], vertex)
       }
@@ -67,16 +69,16 @@ spec fn lead_their_classes(leaders: [u32]) -> Bool {
   every vertex, leader in leaders { leader <= vertex and leaders[leader] == leader }
 }
 
-spec fn keeps_equals_together(leaders: [u32], mesh: Mesh, set: [Size]) -> Bool {
+spec fn keeps_equals_together(leaders: [u32], mesh: Mesh, selection: [Size]) -> Bool {
   every a in 0..leaders.size {
     every b in 0..leaders.size {
-      if are_equal(a, b, mesh, set) { leaders[a] == leaders[b] }
+      if are_equal(a, b, mesh, selection) { leaders[a] == leaders[b] }
     }
   }
 }
 
-pub spec fn are_equal(a: Size, b: Size, mesh: Mesh, set: [Size]) -> Bool {
-  every index in set {
+pub spec fn are_equal(a: Size, b: Size, mesh: Mesh, selection: [Size]) -> Bool {
+  every index in selection {
     value(mesh.attributes[index], a) == value(mesh.attributes[index], b)
   }
 }
@@ -87,7 +89,7 @@ pub spec fn value(attribute: Attribute, vertex: Int) -> [u8] {
   attribute.bytes.chunk(vertex, attribute.size)
 }
 
-// Turns the leaders for one set of attributes into those for a larger set.
+// Turns the leaders for one selection of attributes into those for a larger selection.
 fn refine(take leaders: List<u32>, mesh: Mesh, from: [Size], to: [Size]) -> List<u32> {
   proved require mesh.is_well_formed()
   proved require inputs.name_attributes(to, mesh.attributes)

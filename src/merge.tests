@@ -6,8 +6,8 @@ fn mesh_of(size: u32, columns: [List<u8>]) -> Mesh {
 }
 
 // The plain version compares each vertex with every one before it.
-fn plain_leaders(mesh: Mesh, set: [Size]) -> List<u32> {
-  keys = List.filled_by(mesh.vertex_count, vertex => set.flat_map(index => {
+fn plain_leaders(mesh: Mesh, selection: [Size]) -> List<u32> {
+  keys = List.filled_by(mesh.vertex_count, vertex => selection.flat_map(index => {
     attribute = mesh.attributes[index]
     copy attribute.bytes[vertex * attribute.size..(vertex + 1) * attribute.size]
   }))
@@ -15,7 +15,7 @@ fn plain_leaders(mesh: Mesh, set: [Size]) -> List<u32> {
   keys.map(key => u32(keys.find(key) else panic("each key is in the list")))
 }
 
-test "vertices merge only if every attribute in the set is equal" {
+test "vertices merge only if every attribute in the selection is equal" {
   mesh = mesh_of(1, [[5, 6, 5, 6, 5, 6], [1, 1, 2, 2, 2, 1]])
   expect leaders_for_each(mesh, [[0, 1], [0], [1], []])
     == [[0, 1, 2, 3, 2, 1], [0, 1, 0, 1, 0, 1], [0, 0, 2, 2, 2, 0], [0, 0, 0, 0, 0, 0]]
@@ -45,8 +45,9 @@ test "it matches the plain version" (seed: u32, vertex_count: u8) {
 
   mesh = Mesh { vertex_count, attributes, triangles: [] }
   indexes: List<Size> = [0, 1, 2, 3]
-  sets = List.filled_by(4, _ => indexes.filter(_ => rng.below(2) == 0))
-  expect leaders_for_each(mesh, sets) == sets.map(set => plain_leaders(mesh, set))
+  selections = List.filled_by(4, _ => indexes.filter(_ => rng.below(2) == 0))
+  expect leaders_for_each(mesh, selections)
+    == selections.map(selection => plain_leaders(mesh, selection))
 }
 
 // These take billions of probes if they all go through the hash table, and the test then times out.

@@ -32,14 +32,14 @@ pub fn merge_vertices(mesh: Mesh, reads: [List<Size>]) -> Merged {
   Classes.new(mesh, [copy reads]).merge(mesh, reads)
 }
 
-// Each vertex's leader, for several sets of attributes. Finding those is most of the work of
+// Each vertex's leader, for several selections of attributes. Finding those is most of the work of
 // merging, so it's done once for all the lists of passes that will be merged.
 pub data Classes { leaders: Map<List<Size>, List<u32>> }
 
 pub spec fn Classes.can_merge(self, mesh: Mesh, reads: [List<Size>]) -> Bool {
-  (every set, leaders in @leaders { merge.are_leaders(leaders, mesh, set) })
+  (every selection, leaders in @leaders { merge.are_leaders(leaders, mesh, selection) })
     and @leaders.has(union(reads))
-    and every set in reads { @leaders.has(set) }
+    and every selection in reads { @leaders.has(selection) }
 }
 
 // Prepares for a call of `merge` with each of the lists.
@@ -56,23 +56,23 @@ pub fn Classes.new(mesh: Mesh, lists_of_reads: [List<List<Size>>]) -> Classes {
   var wanted = Set<List<Size>>()
   for done, reads in lists_of_reads {
     invariant every each in lists_of_reads[..done] {
-      wanted.has(union(each)) and every set in each { wanted.has(set) }
+      wanted.has(union(each)) and every selection in each { wanted.has(selection) }
     }
 
-    invariant every set in wanted { inputs.name_attributes(set, mesh.attributes) }
+    invariant every selection in wanted { inputs.name_attributes(selection, mesh.attributes) }
 
     wanted.extend(reads)
     wanted.add(union(reads))
   }
 
-  sets = wanted.keys()
-  found = merge.leaders_for_each(mesh, sets)
+  selections = wanted.keys()
+  found = merge.leaders_for_each(mesh, selections)
   var leaders = Map<List<Size>, List<u32>>()
   for at, each in take found {
-    invariant every done in 0..at { leaders.has(sets[done]) }
-    invariant every set, known in leaders { merge.are_leaders(known, mesh, set) }
+    invariant every done in 0..at { leaders.has(selections[done]) }
+    invariant every selection, known in leaders { merge.are_leaders(known, mesh, selection) }
 
-    leaders[sets[at]] = each
+    leaders[selections[at]] = each
   }
 
   Classes { leaders }
@@ -90,35 +90,35 @@ pub fn Classes.merge(self, mesh: Mesh, reads: [List<Size>]) -> Merged {
   proof sources_differ(sources, finest, mesh, reads, read_by_any)
 
   var lists = List<TriangleList>()
-  for pass, set in reads {
+  for pass, selection in reads {
     invariant lists.size == pass
 
-    leaders = @leaders[set]
-    proof sources_cover_a_subset(sources, finest, leaders, mesh, read_by_any, set)
+    leaders = @leaders[selection]
+    proof sources_cover_a_subset(sources, finest, leaders, mesh, read_by_any, selection)
     list = renumber(mesh.triangles, sources, leaders)
-    prove list.stands_for(sources, mesh, set)
+    prove list.stands_for(sources, mesh, selection)
     lists.push(list)
   }
 
   Merged { sources, lists }
 }
 
-pub fn union(sets: [List<Size>]) -> List<Size> {
-  claim is_union(result, sets)
+pub fn union(selections: [List<Size>]) -> List<Size> {
+  claim is_union(result, selections)
   claim never panics
   claim terminates
 
-  var all = sets.flatten().sorted()
+  var all = selections.flatten().sorted()
   all.dedup()
   all
 }
 
-pub spec fn is_union(all: [Size], sets: [List<Size>]) -> Bool {
-  (every set in sets {
-    every index in set { all.has(index) }
+pub spec fn is_union(all: [Size], selections: [List<Size>]) -> Bool {
+  (every selection in selections {
+    every index in selection { all.has(index) }
   })
     and every index in all {
-      any set in sets { set.has(index) }
+      any selection in selections { selection.has(index) }
     }
 }
 
@@ -129,10 +129,10 @@ proof fn sources_cover_a_subset(
   leaders: [u32],
   mesh: Mesh,
   all: [Size],
-  set: [Size],
+  selection: [Size],
 ) {
-  require mesh.is_well_formed(), every index in set { all.has(index) }
-  require merge.are_leaders(finest, mesh, all), merge.are_leaders(leaders, mesh, set)
+  require mesh.is_well_formed(), every index in selection { all.has(index) }
+  require merge.are_leaders(finest, mesh, all), merge.are_leaders(leaders, mesh, selection)
   require are_in_range(sources, finest), covers(sources, mesh.triangles, finest)
   claim covers(sources, mesh.triangles, leaders)
 }
@@ -158,24 +158,25 @@ pub spec fn Merged.stands_for(self, mesh: Mesh, reads: [List<Size>]) -> Bool {
     and every pass, list in @lists { list.stands_for(@sources, mesh, reads[pass]) }
 }
 
-pub spec fn TriangleList.stands_for(self, sources: [u32], mesh: Mesh, set: [Size]) -> Bool {
-  keeps_values(@indexes, sources, mesh, set)
-    and merges_equals(@indexes, mesh, set)
+pub spec fn TriangleList.stands_for(self, sources: [u32], mesh: Mesh, selection: [Size]) -> Bool {
+  keeps_values(@indexes, sources, mesh, selection)
+    and merges_equals(@indexes, mesh, selection)
     and @vertex_count == rules.used_count(@indexes, sources.size)
 }
 
 // Whether each corner refers to a stored vertex that has the corner's values for these attributes.
-pub spec fn keeps_values(indexes: [u32], sources: [u32], mesh: Mesh, set: [Size]) -> Bool {
+pub spec fn keeps_values(indexes: [u32], sources: [u32], mesh: Mesh, selection: [Size]) -> Bool {
   indexes.size == mesh.triangles.size and every corner, vertex in mesh.triangles {
-    indexes[corner] < sources.size and merge.are_equal(sources[indexes[corner]], vertex, mesh, set)
+    indexes[corner] < sources.size
+      and merge.are_equal(sources[indexes[corner]], vertex, mesh, selection)
   }
 }
 
 // Whether corners that have the same values for these attributes have the same index.
-pub spec fn merges_equals(indexes: [u32], mesh: Mesh, set: [Size]) -> Bool {
+pub spec fn merges_equals(indexes: [u32], mesh: Mesh, selection: [Size]) -> Bool {
   every i, a in mesh.triangles {
     every j, b in mesh.triangles {
-      if merge.are_equal(a, b, mesh, set) { indexes[i] == indexes[j] }
+      if merge.are_equal(a, b, mesh, selection) { indexes[i] == indexes[j] }
     }
   }
 }
@@ -184,7 +185,7 @@ pub spec fn merges_equals(indexes: [u32], mesh: Mesh, set: [Size]) -> Bool {
 pub spec fn are_told_apart(sources: [u32], mesh: Mesh, reads: [List<Size>]) -> Bool {
   every i, source in sources {
     every j in 0..i {
-      any set in reads { not merge.are_equal(source, sources[j], mesh, set) }
+      any selection in reads { not merge.are_equal(source, sources[j], mesh, selection) }
     }
   }
 }

@@ -6,7 +6,7 @@ import ./units { Units }
 pub data Partition { sets: List<List<Size>> }
 
 // Whether each pass is in exactly one place.
-pub spec fn divide(sets: [List<Size>], pass_count: Int) -> Bool {
+pub spec fn is_partition(sets: [List<Size>], pass_count: Int) -> Bool {
   (every pass in 0..pass_count {
     any members in sets {
       any member in members { member == pass }
@@ -27,23 +27,23 @@ spec fn is_only_at(pass: Int, set: Int, index: Int, sets: [List<Size>]) -> Bool 
 
 pub fn all(units: Units) -> List<Partition> {
   proved require units.is_well_formed()
-  claim every partition in result { divide(partition.sets, units.of_passes.size) }
+  claim every partition in result { is_partition(partition.sets, units.of_passes.size) }
   claim never panics
   claim terminates
 
   assignments(units.count).map(assignment => {
-    homes = units.of_passes.map(unit => assignment.homes[unit])
-    Partition { sets: sets_of(homes, assignment.set_count) }
+    set_numbers = units.of_passes.map(unit => assignment.set_numbers[unit])
+    Partition { sets: sets_of(set_numbers, assignment.set_count) }
   })
 }
 
 // Each unit's set.
-data Assignment { homes: List<Size>, set_count: Size }
+data Assignment { set_numbers: List<Size>, set_count: Size }
 
 spec fn Assignment.places(self, unit_count: Int) -> Bool {
-  @homes.size == unit_count
+  @set_numbers.size == unit_count
     and @set_count <= unit_count
-    and every home in @homes { home < @set_count }
+    and every number in @set_numbers { number < @set_count }
 }
 
 // Each unit in turn joins one of the sets so far, or starts the next.
@@ -52,7 +52,7 @@ fn assignments(unit_count: Size) -> List<Assignment> {
   claim never panics
   claim terminates
 
-  var found: List<Assignment> = [Assignment { homes: [], set_count: 0 }]
+  var found: List<Assignment> = [Assignment { set_numbers: [], set_count: 0 }]
   for unit in 0..unit_count {
     invariant every each in found { each.places(unit) }
 
@@ -60,7 +60,7 @@ fn assignments(unit_count: Size) -> List<Assignment> {
     for each in found {
       for set in 0..each.set_count + 1 {
         longer.push(Assignment {
-          homes: each.homes + [set],
+          set_numbers: each.set_numbers + [set],
           set_count: max(each.set_count, set + 1),
         })
       }
@@ -72,43 +72,43 @@ fn assignments(unit_count: Size) -> List<Assignment> {
   found
 }
 
-fn sets_of(homes: [Size], set_count: Size) -> List<List<Size>> {
-  proved require every home in homes { home < set_count }
-  claim divide(result, homes.size)
+fn sets_of(set_numbers: [Size], set_count: Size) -> List<List<Size>> {
+  proved require every number in set_numbers { number < set_count }
+  claim is_partition(result, set_numbers.size)
   claim never panics
   claim terminates
 
-  sets = List.filled_by(set_count, set => members_of(set, homes))
-  prove every pass, home in homes {
-    any member in sets[home] { member == pass }
+  sets = List.filled_by(set_count, set => members_of(set, set_numbers))
+  prove every pass, number in set_numbers {
+    any member in sets[number] { member == pass }
   }
 
   sets
 }
 
-fn members_of(set: Size, homes: [Size]) -> List<Size> {
-  claim lists(result, set, homes, homes.size)
+fn members_of(set: Size, set_numbers: [Size]) -> List<Size> {
+  claim lists(result, set, set_numbers, set_numbers.size)
   claim never panics
   claim terminates
 
   var members = List<Size>()
-  for pass, home in homes {
-    if home == set { members.push(pass) }
+  for pass, number in set_numbers {
+    if number == set { members.push(pass) }
   }
 
   members
 }
 
 // Whether the members are a set's passes among the first `end`, in ascending order.
-spec fn lists(members: [Size], set: Int, homes: [Size], end: Int) -> Bool {
+spec fn lists(members: [Size], set: Int, set_numbers: [Size], end: Int) -> Bool {
   (every at, pass in members {
     pass < end
-      and homes.get(pass) is some(home)
-      and home == set
+      and set_numbers.get(pass) is some(number)
+      and number == set
       and every earlier in 0..at { members[earlier] < pass }
   })
-    and every pass, home in homes {
-      if pass < end and home == set {
+    and every pass, number in set_numbers {
+      if pass < end and number == set {
         any member in members { member == pass }
       }
     }

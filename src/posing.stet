@@ -42,7 +42,7 @@ fn items_of(attributes: [Attribute], reads: [List<Size>], limits: Limits) -> Lis
     item.is_well_formed(reads.size, limits)
       and item.footprint.size == layout.size_on(attributes[index], limits)
       and item.footprint.alignment == layout.alignment_on(attributes[index], limits)
-      and every pass, set in reads { item.readers.has(pass) == set.has(index) }
+      and every pass, pass_reads in reads { item.readers.has(pass) == pass_reads.has(index) }
   }
 
   claim never panics
@@ -51,8 +51,8 @@ fn items_of(attributes: [Attribute], reads: [List<Size>], limits: Limits) -> Lis
   var items = List<Item>()
   for index, attribute in attributes {
     var readers = List<Size>()
-    for pass, set in reads {
-      if set.has(index) { readers.push(pass) }
+    for pass, pass_reads in reads {
+      if pass_reads.has(index) { readers.push(pass) }
     }
 
     items.push(Item { footprint: layout.footprint(attribute, limits), readers })

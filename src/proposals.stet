@@ -1,10 +1,10 @@
-// Puts the sets' layouts together into whole results, and chooses among those.
+// Puts the sets' candidates together into whole results, and chooses among those.
 
 import ./candidates { Candidate }
 import ./inputs { Limits }
 import ./problem { Problem }
 
-// A layout for each set of one partition.
+// A candidate for each set of one partition.
 pub type Proposal {
   pub readonly sets: List<Frozen<Candidate>> = [],
   pub readonly total_traffic: Int = 0,
@@ -25,21 +25,24 @@ pub spec fn Proposal.fits(self, limits: Limits) -> Bool {
 pub spec fn Proposal.extends_one_of(
   self,
   proposals: [Proposal],
-  layouts: [Frozen<Candidate>],
+  candidates: [Frozen<Candidate>],
 ) -> Bool {
   any shorter in proposals {
-    any candidate in layouts { @sets == shorter.sets + [candidate] }
+    any candidate in candidates { @sets == shorter.sets + [candidate] }
   }
 }
 
-// Returns the ways to add one of a set's layouts to one of the proposals, within the device's limit
-// on buffers. One that another is as good as is left out, or their number could multiply with each
-// set.
-pub fn extend(proposals: [Proposal], layouts: [Frozen<Candidate>], limits: Limits) -> List<Proposal>
-    fails Problem {
+// Returns the ways to add one of a set's candidates to one of the proposals, within the device's
+// limit on buffers. One that another is as good as is left out, or their number could multiply with
+// each set.
+pub fn extend(
+  proposals: [Proposal],
+  candidates: [Frozen<Candidate>],
+  limits: Limits,
+) -> List<Proposal> fails Problem {
   claim if succeeds {
     every each in result {
-      each.fits(limits) and each.extends_one_of(proposals, layouts)
+      each.fits(limits) and each.extends_one_of(proposals, candidates)
     }
   }
 
@@ -49,7 +52,7 @@ pub fn extend(proposals: [Proposal], layouts: [Frozen<Candidate>], limits: Limit
 
   var kept = List<Proposal>()
   for proposal in proposals {
-    for candidate in layouts {
+    for candidate in candidates {
       buffer_count = add(proposal.buffer_count, candidate.outline.layouts.size)
       if limits.max_buffers is some(most) and buffer_count > most { continue }
 

@@ -6,7 +6,7 @@ const device = Limits { max_bindings: 8, max_stride: 64, stride_alignment: 1, of
 // A cost is the total traffic, the size and the number of buffers.
 type Cost = (Int, Int, Int)
 
-fn layouts(costs: [Cost]) -> List<Frozen<Candidate>> {
+fn candidates_costing(costs: [Cost]) -> List<Frozen<Candidate>> {
   costs.map(((total_traffic, size, buffer_count)) => {
     buffers = List.filled(buffer_count, Layout { stride: 1, fields: [] })
     outline = Outline { layouts: buffers, bindings: [], is_optimal: true }
@@ -16,7 +16,10 @@ fn layouts(costs: [Cost]) -> List<Frozen<Candidate>> {
 
 fn combined(sets: [List<Cost>], limits: Limits = device) -> List<Proposal> {
   var proposals: List<Proposal> = [Proposal {}]
-  for costs in sets { proposals = extend(proposals, layouts(costs), limits) }
+  for costs in sets {
+    proposals = extend(proposals, candidates_costing(costs), limits)
+  }
+
   proposals
 }
 
