@@ -18,7 +18,7 @@ import ./src/proofs/verdicts
 import ./src/proposals
 import ./src/refusals
 import ./src/rules
-import ./src/steps
+import ./src/steps { Allowance }
 
 pub type Attribute = inputs.Attribute
 pub type Mesh = inputs.Mesh
@@ -144,7 +144,8 @@ pub fn plan_compact(
   reads = inputs.check(mesh, passes, limits)
   if not line_size.is_power_of_two() { fail :bad_line_size(line_size) }
 
-  request = Request { mesh, passes, reads, limits, line_size, max_steps }
+  allowance = Allowance.new(max_steps, reads, limits)
+  request = Request { mesh, passes, reads, limits, line_size, allowance }
   surveyed = compact.survey(request)
   chosen = proposals.choose(surveyed.proposals, budget, surveyed.is_complete)
   compact.build(chosen, surveyed, request)

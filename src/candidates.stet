@@ -6,7 +6,7 @@ import ./inputs { Limits, Mesh, Pass }
 import ./numbering { Classes, Merged }
 import ./posing
 import ./problem { Problem }
-import ./steps
+import ./steps { Allowance }
 import ./traffic
 
 // The checked input to a compact plan. The budget is left out, so that it can't change what's
@@ -17,7 +17,7 @@ pub data Request {
   reads: [List<Size>],  // The indexes of each pass's attributes.
   limits: Limits,
   line_size: Int,
-  max_steps: Size?,
+  allowance: Allowance,
 }
 
 pub spec fn Request.is_valid(self) -> Bool {
@@ -112,7 +112,6 @@ pub fn for_set(members: [Size], request: Request, classes: Classes) -> Candidate
   passes = request.passes_of(members)
   reads = request.reads_of(members)
   merged = classes.merge(mesh, reads)
-  ration = steps.ration(numbering.union(request.reads).size, request.passes.size)
 
   var outlines = List<Outline>(), is_complete = true
   for max_buffers in buffer_limits(reads, request.limits) {
@@ -120,10 +119,7 @@ pub fn for_set(members: [Size], request: Request, classes: Classes) -> Candidate
 
     limits = Limits { ..request.limits, max_buffers }
     puzzle = posing.puzzle_for(mesh, passes, reads, limits, merged) else fail :too_many_bytes
-
-    // The plan for all the passes gets the steps that `plan` gives it, so that it's never missed.
-    is_whole_plan = members.size == request.passes.size and limits == request.limits
-    max_steps: Size? = if is_whole_plan { request.max_steps } else { request.max_steps else ration }
+    max_steps = request.allowance.for_search(members.size, limits)
     division = steps.divide(puzzle, max_steps) catch reason {
       if reason is :out_of_steps(_) { is_complete = false }
       continue

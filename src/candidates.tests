@@ -14,7 +14,8 @@ fn for_square(members: [Size], limits: Limits, max_steps: Size = 1000) -> Candid
   ]
 
   reads = inputs.check(mesh, passes, limits)
-  request = Request { mesh, passes, reads, limits, line_size: 2, max_steps }
+  allowance = Allowance.new(max_steps, reads, limits)
+  request = Request { mesh, passes, reads, limits, line_size: 2, allowance }
   for_set(members, request, Classes.new(mesh, [request.reads_of(members)]))
 }
 

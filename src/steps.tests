@@ -27,3 +27,12 @@ test "up to nine attributes and six passes have the steps to try every division"
 test "the ration is divided by the attributes and the passes" {
   expect ration(9, 6) == 74_074 and ration(41, 6) == 16_260 and ration(16, 100) == 2500
 }
+
+test "a limit that's given goes for every search, and otherwise all but plan's own are rationed" {
+  (max_steps, others): (Size?, Size) = each((none, 666_666), (7, 7))
+  device = Limits { max_bindings: 8, max_stride: 64, stride_alignment: 1, offset_alignment: 1 }
+  allowance = Allowance.new(max_steps, [[0, 5], [5, 9]], device)
+  expect allowance.for_search(2, device) == max_steps
+  expect allowance.for_search(1, device) == others
+  expect allowance.for_search(2, Limits { ..device, max_buffers: 2 }) == others
+}
