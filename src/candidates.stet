@@ -24,15 +24,17 @@ pub spec fn Request.is_valid(self) -> Bool {
   inputs.are_checked(@mesh, @passes, @reads, @limits) and @line_size.is_power_of_two()
 }
 
+pub spec fn Request.has_passes(self, members: [Size]) -> Bool {
+  every pass in members { pass < @passes.size }
+}
+
 // Whether the members are passes, and the classes are ready to merge for them.
 pub spec fn Request.can_merge(self, members: [Size], classes: Classes) -> Bool {
-  @is_valid()
-    and (every pass in members { pass < @passes.size })
-    and classes.can_merge(@mesh, @reads_of(members))
+  @is_valid() and @has_passes(members) and classes.can_merge(@mesh, @reads_of(members))
 }
 
 pub fn Request.passes_of(self, members: [Size]) -> List<Pass> {
-  proved require every pass in members { pass < @passes.size }
+  proved require @has_passes(members)
   claim never panics
   claim terminates
 
@@ -47,7 +49,7 @@ pub fn Request.reads_of(self, members: [Size]) -> List<List<Size>> {
   members.map(pass => @reads[pass])
 }
 
-// One layout for one set.
+// One way to lay out one set's buffers, with its price.
 pub data Candidate {
   members: List<Size>,  // The indexes of the set's passes.
   outline: Outline,
@@ -108,11 +110,30 @@ pub fn for_set(members: [Size], request: Request, classes: Classes) -> Candidate
   claim never panics
   claim terminates
 
+  merged = classes.merge(request.mesh, request.reads_of(members))
+  (outlines, is_complete) = find_outlines(members, merged, request)
+  Candidates { list: price_all(outlines, members, merged, request), is_complete }
+}
+
+// Searches under each limit on buffers. Returns the different outlines that it finds, and whether
+// every search finished.
+fn find_outlines(members: [Size], merged: Merged, request: Request) -> (List<Outline>, Bool)
+    fails Problem {
+  proved require request.is_valid() and request.has_passes(members)
+  proved require merged.stands_for(request.mesh, request.reads_of(members))
+  claim if succeeds {
+    every each in result.0 {
+      each.serves(request.reads_of(members), request.mesh, request.limits)
+    }
+  }
+
+  claim succeeds or fails :too_many_bytes
+  claim never panics
+  claim terminates
+
   mesh = request.mesh
   passes = request.passes_of(members)
   reads = request.reads_of(members)
-  merged = classes.merge(mesh, reads)
-
   var outlines = List<Outline>(), is_complete = true
   for max_buffers in buffer_limits(reads, request.limits) {
     invariant every each in outlines { each.serves(reads, mesh, request.limits) }
@@ -131,14 +152,7 @@ pub fn for_set(members: [Size], request: Request, classes: Classes) -> Candidate
     if not outlines.any(other => other.layouts == outline.layouts) { outlines.push(outline) }
   }
 
-  runs = merged.lists.map(list => traffic.runs_of(list.indexes, merged.sources.size))
-  var list = List<Frozen<Candidate>>()
-  for outline in outlines {
-    candidate = price(outline, members, merged, runs, request) else fail :too_many_bytes
-    list.push(Frozen.of(candidate))
-  }
-
-  Candidates { list, is_complete }
+  (outlines, is_complete)
 }
 
 // Returns the device's limit on a mesh's buffers, and then each lower one that could change the
@@ -162,6 +176,37 @@ fn buffer_limits(reads: [List<Size>], limits: Limits) -> List<u32?> {
   found
 }
 
+fn price_all(
+  outlines: [Outline],
+  members: [Size],
+  merged: Merged,
+  request: Request,
+) -> List<Frozen<Candidate>> fails Problem {
+  proved require request.is_valid() and request.has_passes(members)
+  proved require merged.stands_for(request.mesh, request.reads_of(members))
+  proved require every outline in outlines { outline.bindings.size == members.size }
+  claim if succeeds {
+    result.size == outlines.size and every at, priced in result {
+      priced.members == members
+        and priced.outline == outlines[at]
+        and priced.has_true_price(merged, request)
+    }
+  }
+
+  claim succeeds or fails :too_many_bytes
+  claim never panics
+  claim terminates
+
+  runs = merged.lists.map(list => traffic.runs_of(list.indexes, merged.sources.size))
+  var list = List<Frozen<Candidate>>()
+  for outline in outlines {
+    candidate = price(outline, members, merged, runs, request) else fail :too_many_bytes
+    list.push(Frozen.of(candidate))
+  }
+
+  list
+}
+
 // Returns none if an Int can't count the size or the traffic.
 fn price(
   outline: Outline,
@@ -170,7 +215,7 @@ fn price(
   runs: [List<traffic.Run>],
   request: Request,
 ) -> Candidate? {
-  proved require request.is_valid() and every pass in members { pass < request.passes.size }
+  proved require request.is_valid() and request.has_passes(members)
   proved require runs.size == outline.bindings.size == merged.lists.size == members.size
   proved require every at, list in merged.lists {
     traffic.are_runs_of(runs[at], list.indexes, merged.sources.size)

@@ -39,7 +39,7 @@ test "a layout that several limits give is listed once" {
   expect prices(for_square([1], device)) == [(1, 12, [12], 12)]
 }
 
-test "a set that can't fit has no layouts" {
+test "a set that can't fit has no candidates" {
   found = for_square([1], Limits { ..device, max_bindings: 1, max_stride: 1 })
   expect found.list.is_empty() and found.is_complete
 }
