@@ -1,8 +1,16 @@
 # vertexstreams
-A Stet package that divides a mesh's attributes among interleaved vertex buffers, so that each drawing pass fetches few bytes. It returns the packed buffers, each pass's bindings, and for each pass a triangle list that merges the vertices which that pass can't tell apart. Each list can be had as an index buffer that's ready to upload. Given a memory budget, it can also give passes their own compact copies of the vertices.
+This Stet package packs a mesh's vertices into GPU buffers so that each pass that draws the mesh fetches few bytes.
 
-## Using it
-Add it with `stet add PATH/TO/THIS/FOLDER game/vertexstreams`.
+A game draws the same mesh in several passes, and they need different things from each vertex. A color pass may read its position, normal and texture coordinates, while a shadow pass reads only its position. If all of those attributes are interleaved in one buffer, the shadow pass fetches bytes that it never uses. A buffer for each attribute would cure that, but a device can bind only so many buffers, and may pad each of them. The shadow pass can also draw fewer vertices, since two that differ only in their normals look the same to it.
+
+You give the package a mesh, its passes and your device's limits. It chooses which attributes share a buffer, and returns the packed buffers. Each pass gets its own bindings, and its own triangle list, which merges the vertices that the pass can't tell apart.
+
+There are two ways to call it.
+- **Start with `plan`.** It stores each attribute once, in buffers that all the passes share, and usually takes milliseconds.
+- **Choose `plan_compact` to spend memory on quicker draws.** It counts cache lines, and can give a pass its own compact copy of the vertices, within a budget that you set. That helps most when a pass merges many vertices, as the shadow pass of a flat-shaded mesh does. It can also fit some devices that `plan` can't, but it may take seconds.
+
+## Planning a mesh
+In your program's folder, add the package with `stet add PATH/TO/THIS/FOLDER game/vertexstreams`. Put this example in src/main.stet, and run it with `stet run`.
 
 ```stet
 import game/vertexstreams { Attribute, Limits, Mesh, Pass }
@@ -41,52 +49,52 @@ color draws [0, 1, 2, 3, 4, 5] and fetches 48 bytes
   with 2-byte indexes: [0, 0, 1, 0, 2, 0, 3, 0, 4, 0, 5, 0]
 ```
 
-An attribute's `size` is the bytes in one value, and its `alignment` is the bytes in one component, so three floats are 12 and 4. A device's `max_bindings` limits the buffers that one pass binds, and its optional `max_buffers` limits those of the whole mesh.
+An attribute's `size` is the bytes in one value, and its `alignment` is the bytes in one component, so three floats are 12 and 4. A pass's `draws` says how often it's drawn, and is 1 if you leave it out. A device's `max_bindings` limits the buffers that one pass binds, and its optional `max_buffers` limits those of the whole mesh. A buffer's stride is the bytes from one vertex to the next.
 
-To draw, upload the `bytes` of each of `plan.buffers` once. For each pass, bind the `buffer` of each of its `bindings` with that binding's `stride`, declare each of the binding's `fields` at its `offset`, and draw with the pass's `index_buffer()`: upload its `bytes`, and tell the device its `index_size`.
+To draw, upload the `bytes` of each of `plan.buffers` once. Then do this for each pass:
+1. Bind the `buffer` of each of its `bindings`, with that binding's `stride`.
+2. Declare each of the binding's `fields` at its `offset`.
+3. Upload the `bytes` of the pass's `index_buffer()`, tell the device its `index_size`, and draw.
 
-[demo/main.stet](demo/main.stet) plans a fighter for three devices. Build it with `stet build demo/main.stet -o tmp/demo`. The types are described in [inputs](src/inputs.stet) and [outputs](src/outputs.stet), and `plan` fails with a [Problem](src/problem.stet) if its input is malformed or it finds no layout that fits.
+`plan` fails with a [Problem](src/problem.stet) if its input is malformed or it finds no layout that fits. The types are described in [src/inputs.stet](src/inputs.stet) and [src/outputs.stet](src/outputs.stet), and [NOTES.md](NOTES.md) has the finer rules. For a larger example, run `stet run demo/main.stet` in this folder, which plans a fighter for three devices.
 
-## Index buffers
-`index_buffer()` gives a pass's `triangles` in their order, each index an unsigned number with its lowest byte first, with no header or padding. It works on the passes of `plan` and of `plan_compact`, and never fails. It makes the bytes each time that you ask, which takes about 0.5 ms for 100,000 triangles.
+### How the layout is chosen
+A layout says which attributes share a buffer. A pass costs its `draws`, times its distinct vertices, times the strides of the buffers that it binds. The planner searches for the layout with the lowest total, and among those for the fewest bindings. So two meshes with the same attributes and passes may get different layouts, but the same input always gives the same plan.
 
-The `index_size` is 2 if all of the pass's indexes are below 65,535, a value that some devices reserve, and otherwise 4. Each pass is judged by itself, so one plan may have both sizes.
-- If its plan or set stores at most 65,535 vertices, a pass gets two-byte indexes.
-- If a pass uses more than 65,535 vertices, it gets four-byte indexes.
-- Otherwise it may get either, so **go by `index_size`, and not by `vertex_count`.** Its indexes number the vertices that are stored for all the passes, so a pass that uses only four may still have the index 89,999.
-
-That's usual for the shadow pass of a large flat-shaded mesh, which stores a vertex for each corner: from about 22,000 triangles, shadow gets four-byte indexes however few vertices it uses. A set of its own from `plan_compact` can cure it, since its indexes then number only its own vertices.
-
-## How the layout is chosen
-A pass costs its `draws`, times its distinct vertices, times the strides of the buffers that it binds. The planner searches for the layout with the lowest total, and among those for the fewest bindings. So two meshes with the same attributes and passes may get different layouts.
-
-It starts from a plain layout, which puts each attribute, from the largest down, in the first buffer that can take it. If the search hasn't finished when its steps run out, it uses the best layout so far and sets `is_optimal` to false. It fails with `:out_of_steps` only if the plain layout didn't fit and it has found no other. The same input always gives the same plan.
-
-The limit on steps is `max_steps`, which is `plan`'s optional last argument. If you leave it out, the limit is `default_max_steps`, or 10,000,000. If those steps find no layout at all, you get the answer for a limit of 100,000,000. **A mesh that fits a tight device may still be refused,** and a larger `max_steps` may then find its layout.
-
-These times are from [test/large.stet](test/large.stet), on one core.
-
-| Input | Time | Search |
-|-|-|-|
-| 100,000 triangles, 6 attributes, 4 passes | 7 ms | finished |
-| The same with 2 million triangles | 0.2 s | finished |
-| The same with no shared vertices, so 6 million of them | 0.4 s | finished |
-| 16 attributes, read at random by 6 passes | 2 ms | finished |
-| 32 attributes, read at random by 8 passes | 0.15 s | stopped |
-
-A step takes longer the more passes there are. With 16 to 32 attributes, the default steps can take 2 s for 100 passes, and 30 s for 1000. If several passes read the same attributes, it's quicker to plan them as one, with the sum of their `draws`.
+The search starts from a plain layout, which puts each attribute, from the largest down, in the first buffer that can take it. On a hard input, it [may stop early](#limits-on-steps-and-time).
 
 ## Spending a memory budget
-In a plan, all passes share the buffers, so a pass's merged vertices lie scattered through them, and it touches more cache lines than its `fetched_bytes` suggests. `plan_compact` divides the passes into sets, and gives each set its own vertices, if a budget in bytes allows. With the mesh, passes and limits above:
+In a plan, all passes share the buffers, so a pass's merged vertices lie scattered through them, and it touches more cache lines than its `fetched_bytes` suggests. `plan_compact` divides the passes into sets, and gives each set its own vertices, if a budget in bytes allows. This program plans the same square within 64 bytes.
 
 ```stet
-plan = vertexstreams.plan_compact(mesh, passes, limits, budget: 64, line_size: 8)
-for place in plan.passes {
-  pass = plan.sets[place.set].passes[place.index]
-  Console.print("{pass.name}: set {place.set}, {pass.triangles}, {place.traffic} bytes a draw")
-}
+import game/vertexstreams { Attribute, Limits, Mesh, Pass }
 
-Console.print("{plan.size} bytes stored, {plan.total_traffic} bytes of traffic")
+fn main() {
+  // A square made of two triangles in different shades.
+  positions: List<u8> = [0, 0, 1, 0, 0, 1, 0, 1, 1, 0, 1, 1]
+  mesh = Mesh {
+    vertex_count: 6,
+    attributes: [
+      Attribute { name: "position", size: 2, alignment: 1, bytes: positions },
+      Attribute { name: "shade", size: 1, alignment: 1, bytes: [7, 7, 7, 9, 9, 9] },
+    ],
+    triangles: [0, 1, 2, 3, 4, 5],
+  }
+
+  passes = [
+    Pass { name: "shadow", reads: ["position"], draws: 4 },
+    Pass { name: "color", reads: ["position", "shade"] },
+  ]
+
+  limits = Limits { max_bindings: 8, max_stride: 2048, stride_alignment: 4, offset_alignment: 4 }
+  plan = vertexstreams.plan_compact(mesh, passes, limits, budget: 64, line_size: 8)
+  for place in plan.passes {
+    pass = plan.sets[place.set].passes[place.index]
+    Console.print("{pass.name}: set {place.set}, {pass.triangles}, {place.traffic} bytes a draw")
+  }
+
+  Console.print("{plan.size} bytes stored, {plan.total_traffic} bytes of traffic")
+}
 ```
 ```text
 shadow: set 0, [0, 1, 2, 2, 1, 3], 16 bytes a draw
@@ -98,7 +106,7 @@ With a budget of 48 to 63, the passes share one set, and the traffic is 144. Wit
 
 To draw, upload every set's `buffers` and each pass's `index_buffer()`. A pass's bindings and indexes refer to the buffers of its own set.
 
-- **A set** is exactly what `plan` gives for its passes alone, with the device's limits or a lower `max_buffers`. That's with the steps that its search is given, as below. Sets come in the order of their first pass.
+- **A set** is exactly what `plan` gives for its passes alone, with the device's limits or a lower `max_buffers`. Its search may have [fewer steps](#limits-on-steps-and-time) than `plan`'s default. Sets come in the order of their first pass.
 - **The size** is the bytes in all the vertex buffers. Triangle lists and index buffers don't count, here or in the traffic.
 - **A draw's traffic** is the line size times the different lines that it touches. Every buffer starts on a new line. In each buffer that it binds, a draw touches every line that overlaps the stride of a vertex that it uses. The total weighs each pass by its `draws`.
 - **The choice** is the lowest total traffic among the results that are within the budget, and whose sets together keep to `max_buffers`. Ties go to the smaller size, then fewer sets, then fewer buffers. The same input always gives the same result.
@@ -106,19 +114,44 @@ To draw, upload every set's `buffers` and each pass's `index_buffer()`. A pass's
 - **With more,** those that read the same attributes move together, as a family with the sum of their `draws`. With up to six families, every division of them is considered. Otherwise the five with the most draws move freely, and the others stay together. A tie goes to the family whose attributes' sizes add up to less, and then to the one that reads the first attribute, in the mesh's order, that only one of them reads. So the order of your passes doesn't decide which may have a set of their own.
 - **If nothing fits the device,** it fails with `:no_layout_fits` if the search was complete, and otherwise with `:no_layout_found`. It also refuses malformed input, a line size that isn't a power of two, and numbers too large to count. No buffer is filled until a result has been chosen.
 
-### Its steps and its time
-It searches up to 63 sets, each with every limit on buffers that could matter. If you give `max_steps`, the optional last argument, each of those searches gets that many.
+## Index buffers
+`index_buffer()` gives a pass's `triangles` in their order, each index an unsigned number with its lowest byte first, with no header or padding. It works on the passes of `plan` and of `plan_compact`, and never fails. It makes the bytes each time that you ask, which takes about 0.5 ms for 100,000 triangles.
 
-If you don't, **each search gets 4,000,000 steps, divided by the number of attributes that any pass reads and by the number of passes,** rounded down, and doesn't go on if it finds nothing. That's enough to finish every search for up to nine attributes and six passes. The one exception is the search for all the passes with the device's limits, which is just `plan`'s. So a budget that holds `plan`'s buffers gets a result with no more traffic, unless the numbers are too large to count.
+The `index_size` is 2 if all of the pass's indexes are below 65,535, a value that some devices reserve, and otherwise 4. Each pass is judged by itself, so one plan may have both sizes.
+- If its plan or set stores at most 65,535 vertices, a pass gets two-byte indexes.
+- If a pass uses more than 65,535 vertices, it gets four-byte indexes.
+- Otherwise it may get either, so **go by `index_size`, and not by `vertex_count`.** Its indexes number the vertices that are stored for all the passes, so a pass that uses only four may still have the index 89,999.
 
-| Input | Time |
+That's usual for the shadow pass of a large flat-shaded mesh, which stores a vertex for each corner: from about 22,000 triangles, shadow gets four-byte indexes however few vertices it uses. A set of its own from `plan_compact` can cure it, since its indexes then number only its own vertices.
+
+## Limits on steps and time
+A search for a layout is limited by a count of steps, and never by the clock. A step tries one attribute in one buffer. `plan` makes one search. `plan_compact` searches up to 63 sets, each with every limit on buffers that could matter.
+
+Both take `max_steps` as an optional last argument. **If you give it, every search gets that many steps,** so a large one can make `plan_compact` take minutes. If you leave it out, these limits apply.
+- **`plan` gets 10,000,000 steps,** which is `default_max_steps`. If those find no layout at all, you get the answer for a limit of 100,000,000, which can take eleven times as long.
+- **`plan_compact` makes that same search** for all the passes with the device's limits. So a budget that holds `plan`'s buffers gets a result with no more traffic, unless the numbers are too large to count.
+- **Each of its other searches gets a ration,** and doesn't go on if that finds nothing. The ration is 4,000,000 steps, divided by the number of attributes that any pass reads and by the number of passes, and rounded down. That's enough to finish every search for up to nine attributes and six passes.
+
+A search whose steps run out uses the best layout so far. `plan` then sets `is_optimal` to false, and `plan_compact` sets `is_complete` to false. If the plain layout didn't fit and no other was found, `plan` fails with `:out_of_steps`. If that leaves `plan_compact` with no result, it fails with `:no_layout_found`. **So a mesh that fits a tight device may still be refused,** and a larger `max_steps` may then find its layout.
+
+These times are for one core and no `max_steps`. They're from [test/large.stet](test/large.stet) and [test/compact_time.stet](test/compact_time.stet).
+
+| Input to `plan` | Time | Search |
+|-|-|-|
+| 100,000 triangles, 6 attributes, 4 passes | 7 ms | finished |
+| The same with 2 million triangles | 0.2 s | finished |
+| The same with no shared vertices, so 6 million of them | 0.4 s | finished |
+| 16 attributes, read at random by 6 passes | 2 ms | finished |
+| 32 attributes, read at random by 8 passes | 0.15 s | stopped |
+
+| Input to `plan_compact` | Time |
 |-|-|
 | A flat-shaded fighter: 100,000 triangles, 9 attributes, 6 passes | 0.5 s |
 | The same with random values and triangles, picked to be slow | 1.5 to 2.5 s |
 | One triangle, 41 attributes with morph targets, 6 passes | 1.5 s |
 | One triangle, 16 attributes, read at random by 100 passes | 1.6 s |
 
-It never takes less than `plan` does, which can be 30 s for 1000 passes, and eleven times its usual time if it has to search on. A large `max_steps` can take minutes.
+A step takes longer the more passes there are. With 16 to 32 attributes, `plan`'s default steps can take 2 s for 100 passes, and 30 s for 1,000. `plan_compact` never takes less time than `plan` does. If several passes read the same attributes, it's quicker to plan them as one, with the sum of their `draws`.
 
 ## What's proved
 These rules hold for every input, and none of them depends on the package testing its own answer. Most are claims in [vertexstreams.stet](vertexstreams.stet).
@@ -158,14 +191,18 @@ These rules hold for every input, and none of them depends on the package testin
 - "Fewer bytes" is by the count in [How the layout is chosen](#how-the-layout-is-chosen), which doesn't model a GPU's caches.
 
 ## What's only tested
-- That a layout is found when the attributes need several buffers but can't have one each. That's tested on drawn cases of up to seven attributes, and of up to 40 where all of them fit loosely in as many buffers as one pass may bind.
-- That with no limit given, `plan` answers as it would for 10,000,000 steps, or for 100,000,000 if those find nothing. [test/tight.stet](test/tight.stet) tries drawn meshes that only just fit.
-- That the search finishes, so that `is_optimal` is true. That's tested on drawn cases of up to seven attributes.
-- How good a layout is when the steps run out. [test/quality.stet](test/quality.stet) plans 30 drawn cases of 32 attributes, 8 passes and 4 bindings, and compares each with a layout from simulated annealing. The planner's layouts fetch 4.2% more bytes on average, and 9.2% more at worst. The test fails above 4.5% or 10%. Those aren't bounds: another draw of such cases had one at 16%. With 128 attributes, and 64 passes that each read about ten, one search in ten found nothing better than the plain layout, which fetched 45% to 65% more than annealing's.
-- That merging stays quick on a mesh whose values were picked to collide in its hash table. It sorts them instead.
-- Which reason is given for malformed input.
-- That padding is zeros, that an attribute is stored only once and only if it's read, the order of a buffer's fields, and that a pass refers to the first of the stored vertices that look the same to it.
-- `PassPlan.fetched_bytes`.
-- That `plan_compact` finds a result when there is one, and chooses the best; that each set is just what `plan` gives; the order of the sets; `is_complete`; and which refusal it gives for valid input. Those are compared with [a slow model](tests/compact_model.tests) on drawn cases of up to six attributes and 12 passes. Such cases also test that the order of the passes changes neither the traffic, the size nor a refusal. `:too_many_bytes`, and that a refusal fills no buffer, are tested on examples.
-- That with no limit given, `plan_compact` is quick and does as well as `plan`. [test/compact_time.stet](test/compact_time.stet) allows five seconds each for drawn meshes of up to 59 attributes and 60 passes, and [test/compact_quality.stet](test/compact_quality.stet) checks their traffic. That nine attributes and six passes have enough steps is [counted](src/steps.tests), and tried on drawn cases.
-- That a program which uses the package can be released. Its release proves many of these claims again, which takes a minute or two. [slow/release.sh](slow/release.sh) releases both examples above and a larger program. It isn't run by `stet test`, so run it after you change the code or the proofs.
+Tests check each of these, but nothing proves them.
+- A layout is found when the attributes need several buffers but can't have one each. That's tested on random cases of up to seven attributes, and of up to 40 where all of them fit loosely in as many buffers as one pass may bind.
+- With no limit given, `plan` answers as it would for 10,000,000 steps, or for 100,000,000 if those find nothing. [test/tight.stet](test/tight.stet) tries random meshes that only just fit.
+- The search finishes, so that `is_optimal` is true, on random cases of up to seven attributes.
+- A layout is usually still good when the steps run out. [test/quality.stet](test/quality.stet) plans 30 random cases of 32 attributes, 8 passes and 4 bindings, and compares each with a layout from simulated annealing. The planner's layouts fetch 4.2% more bytes on average, and 9.2% more at worst. The test fails above 4.5% or 10%. Those aren't bounds: another batch of such cases had one at 16%. With 128 attributes, and 64 passes that each read about ten, one search in ten found nothing better than the plain layout, which fetched 45% to 65% more than annealing's.
+- Merging stays quick on a mesh whose values were picked to collide in its hash table. It sorts them instead.
+- Malformed input is refused with the right reason.
+- Padding is zeros, an attribute is stored only once and only if it's read, and a buffer's fields are in the order that NOTES.md gives. A pass refers to the first of the stored vertices that look the same to it.
+- `PassPlan.fetched_bytes` gives the right count.
+- `plan_compact` finds a result when there is one, and chooses the best. Each set is just what `plan` gives, the sets are in order, and `is_complete` and the refusals of valid input are right. Those are compared with [a slow model](tests/compact_model.tests) on random cases of up to six attributes and 12 passes. Such cases also test that the order of the passes changes neither the traffic, the size nor a refusal. `:too_many_bytes`, and that a refusal fills no buffer, are tested on examples.
+- With no limit given, `plan_compact` is quick and does as well as `plan`. [test/compact_time.stet](test/compact_time.stet) allows five seconds each for random meshes of up to 59 attributes and 60 passes, and [test/compact_quality.stet](test/compact_quality.stet) checks their traffic. That nine attributes and six passes have enough steps is [counted](src/steps.tests), and tried on random cases.
+- A program that uses the package can be released. Its release proves many of these claims again, which takes a minute or two.
+
+## Checking a change
+Run `stet prove --thorough`, and then `stet test --thorough --scripts`. If you changed the code, the proofs or an example above, also run [slow/release.sh](slow/release.sh), which `stet test` doesn't. It releases both examples and a larger program, and checks that the examples print what's shown here. [AGENTS.md](AGENTS.md) says where tests go.

@@ -1,9 +1,9 @@
 #!/bin/sh
 # Releases programs that use the package, as a user would. Run it from the package's folder.
 #
-# A caller's release proves most of the package's claims again, without proofs/found/, and its
-# searches differ with the program and with the package's name. So a proof that only just passes
-# here can fail there.
+# A caller's release proves most of the package's claims again, without proofs/found/, and the
+# prover's work differs with the program and with the package's name. So a proof that only just
+# passes here can fail there.
 set -eu
 
 package=$PWD
@@ -20,7 +20,7 @@ start() {
   stet add "$package" "$1/vertexstreams"
 }
 
-# A release searches longer than `stet prove` does. Passing both leaves a margin for other callers.
+# A release gives the prover longer than `stet prove` does. Passing both leaves a margin for other callers.
 release() {
   stet prove --time-limit none
   stet release
@@ -34,25 +34,13 @@ block() {
   ' "$package/README.md"
 }
 
-expect_readme_output() {
+for example in 1 2; do
+  start game
+  block stet "$example" > src/main.stet
+  release
   out/main > "$work/printed"
-  block text "$1" | diff - "$work/printed"
-}
-
-start game
-block stet 1 > src/main.stet
-release
-expect_readme_output 1
-
-# The second example takes the place of the first one's planning and printing.
-start game
-{
-  block stet 1 | sed '/vertexstreams\.plan(/,$d'
-  block stet 2 | sed 's/^./  &/'
-  echo '}'
-} > src/main.stet
-release
-expect_readme_output 2
+  block text "$example" | diff - "$work/printed"
+done
 
 # This program calls plan, plan_compact and index_buffer, and knows the package by another name.
 start acme
